@@ -1,0 +1,41 @@
+// Points and boxes on the page. Every length in the program is a whole number of micrometers, so
+// the rules are decided without rounding. As in SVG, y grows downward.
+
+pub const mm = 1000
+
+// Ten meters either way is far more than a page, and keeps products of lengths from overflowing.
+pub type Coordinate = Int where -10_000 * mm <= it <= 10_000 * mm
+
+pub data Point { x: Coordinate, y: Coordinate }
+
+pub const origin = Point { x: 0, y: 0 }
+
+// An upright rectangle, which includes its border.
+pub data Rect { left: Coordinate, top: Coordinate, right: Coordinate, bottom: Coordinate }
+
+pub fn Rect.around(center: Point, reach: Int) -> Rect {
+  Rect {
+    left: center.x - reach,
+    top: center.y - reach,
+    right: center.x + reach,
+    bottom: center.y + reach,
+  }
+}
+
+pub fn Rect.enclosing(points: [Point]) -> Rect {
+  require not points.is_empty()
+
+  var bounds = Rect.around(points[0], 0)
+  for point in points {
+    bounds.left = min(bounds.left, point.x)
+    bounds.top = min(bounds.top, point.y)
+    bounds.right = max(bounds.right, point.x)
+    bounds.bottom = max(bounds.bottom, point.y)
+  }
+
+  bounds
+}
+
+pub fn Rect.contains(self, point: Point) -> Bool {
+  @left <= point.x <= @right and @top <= point.y <= @bottom
+}
