@@ -1,7 +1,7 @@
 // A fabric repeats one square tile forever. The rules and the drawing both work from the tile's
 // list of marks.
 import ./dye { Colorway, Dye, Shade }
-import ./geometry { mm }
+import ./geometry { Point, Rect, mm }
 
 // Marks are measured in threads, so a thicker thread weaves the same motif with a longer repeat.
 pub const threads_per_tile = 24
@@ -104,6 +104,23 @@ pub fn Fabric.dye_at(self, x: Position, y: Position) -> Dye {
   })
 
   Dye { colorway: @colorway, shade: top_mark?.shade else @motif.ground }
+}
+
+// The top left corner, in the weave, of each tile that may be seen in `area`.
+pub fn Fabric.tiles_over(self, area: Rect) -> List<Point> {
+  bounds = Rect.enclosing(area.corners().map(corner => {
+    (x, y) = @grain.in_weave(corner.x, corner.y)
+    Point { x, y }
+  }))
+
+  var tiles = List<Point>()
+  for row in bounds.top.floor_div(@repeat())..=bounds.bottom.floor_div(@repeat()) {
+    for column in bounds.left.floor_div(@repeat())..=bounds.right.floor_div(@repeat()) {
+      tiles.push(Point { x: column * @repeat(), y: row * @repeat() })
+    }
+  }
+
+  tiles
 }
 
 // A distance from a tile's left or top edge.

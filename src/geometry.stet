@@ -39,3 +39,12 @@ pub fn Rect.enclosing(points: [Point]) -> Rect {
 pub fn Rect.contains(self, point: Point) -> Bool {
   @left <= point.x <= @right and @top <= point.y <= @bottom
 }
+
+pub fn Rect.corners(self) -> [Point; 4] {
+  [
+    Point { x: @left, y: @top },
+    Point { x: @right, y: @top },
+    Point { x: @right, y: @bottom },
+    Point { x: @left, y: @bottom },
+  ]
+}

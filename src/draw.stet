@@ -1,0 +1,65 @@
+// Draws fabric, and the things that are made of it.
+import markup
+import ./bear { Bear, Piece }
+import ./dye { Dye, Shade }
+import ./fabric { Fabric, Figure, Grain }
+import ./geometry { Point, Rect }
+import ./svg
+
+pub fn whole_bear(teddy: Bear) -> Html {
+  pieces = List.filled_by(teddy.pieces.size, i => sewn_piece(i, teddy.pieces[i]))
+  smile: Html = """
+    <path d="M0-5V1M-8 1C-6 6 0 6 0 1C0 6 6 6 8 1" fill="none" stroke="{svg.ink}" stroke-width="1" stroke-linecap="round"/>
+    """
+  "{pieces}{svg.moved(teddy.smile, [smile])}"
+}
+
+fn sewn_piece(index: Int, piece: Piece) -> Html {
+  path = svg.polygon(piece.outline.corners)
+  match piece.material {
+    :fabric(fabric) => Html.join([
+      svg.clipped(index, path, cloth(fabric, piece.outline.bounds())),
+      svg.stroked(path, 800),
+      svg.stroked(path, 2400, dashes: "0.45 3.4"),
+    ])
+    :felt(color) => Html.join([svg.filled(path, color), svg.stroked(path, 600)])
+    :button(color) => svg.filled(path, color)
+  }
+}
+
+// Draws enough of the fabric to cover `area`. This spells out every tile, since viewers and
+// printers round the size of an SVG <pattern>, which would shift the stripes.
+fn cloth(fabric: Fabric, area: Rect) -> Html {
+  tiles = fabric.tiles_over(area)
+  marks = fabric.motif.marks().map(mark => {
+    path = tiles.map(tile => figure_path(mark.figure, tile, fabric.thread)).join("")
+    dyed(path, fabric, mark.shade)
+  })
+
+  ground = dyed(svg.rectangle(area), fabric, fabric.motif.ground)
+  "{ground}<g transform=\"matrix({weave_to_page(fabric.grain)} 0 0)\">{marks}</g>"
+}
+
+table weave_to_page(grain: Grain) -> Str {
+  :upright  => "1 0 0 1"
+  :sideways => "0 1 -1 0"
+  :bias     => "0.5 0.5 -0.5 0.5"
+}
+
+fn dyed(path: Str, fabric: Fabric, shade: Shade) -> Html {
+  svg.filled(path, Dye { colorway: fabric.colorway, shade }.color())
+}
+
+fn figure_path(figure: Figure, tile: Point, thread: Int) -> Text {
+  match figure {
+    :block(left, top, right, bottom) => svg.rectangle(Rect {
+      left: tile.x + left * thread,
+      top: tile.y + top * thread,
+      right: tile.x + right * thread,
+      bottom: tile.y + bottom * thread,
+    })
+    :dot(x, y, radius) => {
+      svg.circle(Point { x: tile.x + x * thread, y: tile.y + y * thread }, radius * thread)
+    }
+  }
+}

@@ -1,0 +1,61 @@
+// The SVG that the pictures share. One unit in a picture is a millimeter.
+import markup
+import ./dye { Color }
+import ./geometry { Point, Rect, mm }
+
+pub const ink = "#4a3226"
+
+// A landscape page that fits on both A4 and US Letter paper at full size.
+pub const page_width = 279 * mm
+pub const page_height = 210 * mm
+
+pub fn document(title: Str, contents: [Html]) -> Text {
+  (width, height) = (length(page_width), length(page_height))
+  picture: Html = """
+    <svg xmlns="http://www.w3.org/2000/svg" width="{width}mm" height="{height}mm" viewBox="0 0 {width} {height}" font-family="Verdana, DejaVu Sans, sans-serif">
+    <title>{title}</title>
+    <rect width="{width}" height="{height}" fill="#ffffff"/>
+    {contents}</svg>
+    """
+  picture.xml().replace("><", ">\n<") + "\n"
+}
+
+pub fn length(micrometers: Int) -> Text { "{F64(micrometers) / F64(mm)}" }
+
+pub fn color(rgb: Color) -> Text { "#{rgb.hex(6)}" }
+
+pub fn moved(to: Point, contents: [Html]) -> Html {
+  "<g transform=\"translate({length(to.x)} {length(to.y)})\">{contents}</g>"
+}
+
+// The id has to be unique in the picture.
+pub fn clipped(id: Int, path: Str, contents: Html) -> Html {
+  """
+    <clipPath id="clip-{id}"><path d="{path}"/></clipPath><g clip-path="url(#clip-{id})">{contents}</g>
+    """
+}
+
+pub fn filled(path: Str, fill: Color) -> Html { "<path d=\"{path}\" fill=\"{color(fill)}\"/>" }
+
+pub fn stroked(path: Str, width: Int, dashes: Str = "none") -> Html {
+  """
+    <path d="{path}" fill="none" stroke="{ink}" stroke-width="{length(width)}" stroke-dasharray="{dashes}"/>
+    """
+}
+
+pub fn polygon(corners: [Point]) -> Text {
+  "M" + corners.map(corner => "{length(corner.x)} {length(corner.y)}").join("L") + "Z"
+}
+
+pub fn rectangle(rect: Rect) -> Text {
+  "M{length(rect.left)} {length(rect.top)}H{length(rect.right)}V{length(rect.bottom)}H{length(rect.left)}Z"
+}
+
+pub fn circle(center: Point, radius: Int) -> Text {
+  arc = "A{length(radius)} {length(radius)} 0 0 1"
+  left = "{length(center.x - radius)} {length(center.y)}"
+  right = "{length(center.x + radius)} {length(center.y)}"
+  "M{left}{arc} {right}{arc} {left}Z"
+}
+
+expect [0, 24 * mm, -250, 12_345].map(n => length(n)) == ["0", "24", "-0.25", "12.345"]
