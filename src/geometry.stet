@@ -48,3 +48,17 @@ pub fn Rect.corners(self) -> [Point; 4] {
     Point { x: @left, y: @bottom },
   ]
 }
+
+// A number of quarter turns, clockwise.
+pub type Turn = Int where 0 <= it < 4
+
+pub fn undo(turn: Turn) -> Turn { (4 - turn) % 4 }
+
+pub fn Point.turned(self, turn: Turn) -> Point {
+  match turn {
+    0 => self
+    1 => Point { x: -@y, y: @x }
+    2 => Point { x: -@x, y: -@y }
+    3 => Point { x: @y, y: -@x }
+  }
+}

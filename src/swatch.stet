@@ -1,0 +1,41 @@
+// A swatch is a square of fabric: either a patch, or what was cut out to make a hole.
+import ./dye { Dye }
+import ./fabric { Fabric }
+import ./geometry { Point, Rect, Turn, mm, origin, undo }
+
+pub const half_side = 12 * mm
+pub const square = Rect.around(origin, half_side)
+
+// The square of `fabric` around `center`, which may be mirrored left to right, and is then turned.
+pub data Swatch { fabric: Fabric, center: Point, is_mirrored: Bool = false, turn: Turn = 0 }
+
+// `point` is measured from the swatch's middle. Beyond its edge, this is the fabric that it was cut
+// from.
+pub fn Swatch.dye_at(self, point: Point) -> Dye {
+  claim never panics
+
+  upright = point.turned(undo(@turn))
+  across = if @is_mirrored { -upright.x } else { upright.x }
+  @fabric.dye_at(@center.x + across, @center.y + upright.y)
+}
+
+pub fn Swatch.turned(self, turn: Turn) -> Swatch {
+  claim every point: Point { result.dye_at(point.turned(turn)) == @dye_at(point) }
+
+  Swatch { ..self, turn: (@turn + turn) % 4 }
+}
+
+// Laid in the hole, the patch has the color of the missing fabric at every point.
+pub spec fn Swatch.continues(self, missing: Swatch) -> Bool {
+  every point: Point {
+    if square.contains(point) { @dye_at(point) == missing.dye_at(point) }
+  }
+}
+
+// If this is the very square that's missing, returns the turn that puts it back.
+pub fn Swatch.turn_to_mend(self, missing: Swatch) -> Turn? {
+  claim every turn in 0..4 { (result == turn) == (@turned(turn) == missing) }
+
+  turn = (missing.turn + undo(@turn)) % 4
+  if @turned(turn) == missing { turn } else { none }
+}
