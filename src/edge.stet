@@ -61,6 +61,16 @@ spec fn is_cut_off(missing: Swatch, patch: Swatch, side: Turn, along: Along) -> 
   }
 }
 
+pub proof fn a_break_ends_the_pattern(missing: Swatch, patch: Swatch, stretch: Stretch) {
+  claim if is_break(missing, patch, stretch) { not patch.continues(missing) }
+
+  if is_break(missing, patch, stretch) {
+    on_edge = probe(stretch.side, stretch.from, 0)
+    prove is_cut_off(missing, patch, stretch.side, stretch.from)
+    prove swatch.square.contains(on_edge) and patch.dye_at(on_edge) != missing.dye_at(on_edge)
+  }
+}
+
 pub fn widest_break(missing: Swatch, patch: Swatch) -> Stretch? {
   claim if result is some(widest) { is_break(missing, patch, widest) }
   claim every other: Stretch {

@@ -1,0 +1,25 @@
+// A sheet is graded by the widest break that a wrong patch leaves along a hole's edge, when it's
+// turned to fit as well as it can.
+import ./geometry { mm }
+
+pub type Level = Int where 1 <= it <= hardest
+
+pub const hardest = 5
+
+// No wrong patch leaves a smaller break than this.
+pub table min_break(level: Level) -> Int {
+  1 => 7 * mm
+  2 => 5 * mm
+  3 => 4 * mm
+  4 => 3 * mm
+  5 => 2 * mm
+}
+
+// A near miss leaves a smaller break than this, so it would be too hard for the level before.
+pub fn break_limit(level: Level) -> Int {
+  if level == 1 { 25 * mm } else { min_break(level - 1) }
+}
+
+pub proof fn levels_get_harder(easier: Level, harder: Level) {
+  claim if easier < harder { break_limit(harder) <= min_break(easier) }
+}
