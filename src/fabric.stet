@@ -54,14 +54,14 @@ const gingham = [warp(:medium, 0, 12), weft(:medium, 0, 12), square(:dark, 0, 12
 const checkerboard = [square(:medium, 0, 12), square(:medium, 12, 24)]
 
 const tartan = [
-  warp(:medium, 0, 10),
-  weft(:medium, 0, 10),
-  square(:dark, 0, 10),
-  warp(:dark, 14, 16),
+  warp(:medium, 0, 12),
+  weft(:medium, 0, 7),
+  Mark { shade: :dark, figure: :block(0, 0, 12, 7) },
+  warp(:dark, 17, 19),
 ]
 
-const polka = [dot(:light, 6, 6, 5), dot(:light, 18, 18, 5)]
-const two_tone = [dot(:medium, 6, 6, 5), dot(:dark, 18, 18, 5)]
+const polka = [dot(:light, 6, 6, 6), dot(:light, 18, 18, 6)]
+const two_tone = [dot(:medium, 6, 6, 6), dot(:dark, 18, 18, 6)]
 const bubbles = [dot(:medium, 7, 7, 7), dot(:dark, 19, 16, 4)]
 
 fn warp(shade: Shade, from: Threads, to: Threads) -> Mark {
@@ -99,9 +99,8 @@ pub fn Fabric.dye_at(self, x: Position, y: Position) -> Dye {
   claim never panics
 
   (across, down) = @grain.in_weave(x, y)
-  top_mark = @motif.marks().last_where(mark => {
-    mark.figure.covers(across.floor_mod(@repeat()), down.floor_mod(@repeat()), @thread)
-  })
+  (tile_x, tile_y) = (across.floor_mod(@repeat()), down.floor_mod(@repeat()))
+  top_mark = @motif.marks().last_where(mark => mark.figure.covers(tile_x, tile_y, @thread))
 
   Dye { colorway: @colorway, shade: top_mark?.shade else @motif.ground }
 }

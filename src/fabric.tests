@@ -26,7 +26,10 @@ test "checks are darkest where their bands cross" {
 }
 
 test "dots are round" {
-  expect sketch(woven(:two_tone)) == [".+....", "+++...", ".+....", "....#.", "...###", "....#."]
+  (x, y) = (each(0..24), each(0..24))
+  is_within = [6, 18].map(center => F64(x - center).hypot(F64(y - center)) < 6.0)
+  expected: Shade = if is_within[0] { :medium } else if is_within[1] { :dark } else { :light }
+  expect woven(:two_tone).dye_at(x * mm, y * mm).shade == expected
 }
 
 test "a fabric repeats in every direction" (fabric: Fabric, x: i16, y: i16, across: i8, down: i8) {

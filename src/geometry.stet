@@ -10,6 +10,8 @@ pub data Point { x: Coordinate, y: Coordinate }
 
 pub const origin = Point { x: 0, y: 0 }
 
+pub fn Point.plus(self, other: Point) -> Point { Point { x: @x + other.x, y: @y + other.y } }
+
 // An upright rectangle, which includes its border.
 pub data Rect { left: Coordinate, top: Coordinate, right: Coordinate, bottom: Coordinate }
 

@@ -8,7 +8,7 @@ pub const hardest = 5
 
 // No wrong patch leaves a smaller break than this.
 pub table min_break(level: Level) -> Int {
-  1 => 7 * mm
+  1 => 6 * mm
   2 => 5 * mm
   3 => 4 * mm
   4 => 3 * mm
@@ -23,3 +23,16 @@ pub fn break_limit(level: Level) -> Int {
 pub proof fn levels_get_harder(easier: Level, harder: Level) {
   claim if easier < harder { break_limit(harder) <= min_break(easier) }
 }
+
+pub table hole_count(level: Level) -> Size {
+  1      => 2
+  2 or 3 => 3
+  4      => 4
+  5      => 5
+}
+
+// On the first levels, each true patch is offered the right way up.
+pub fn turns_patches(level: Level) -> Bool { level >= 3 }
+
+// A mirrored patch is seldom wrong enough for the first levels, so their sheets may have none.
+pub fn needs_every_flaw(level: Level) -> Bool { level >= 3 }

@@ -136,7 +136,15 @@ fn find_true_patch(missing: Swatch, patches: [Patch]) -> Size? {
 pub fn suits_level(missing: Swatch, patch: Swatch, level: Level) -> Bool {
   claim result == is_near_miss(missing, patch, level)
 
-  min_break(level) <= difference(missing, patch) < break_limit(level)
+  // The search calls this often, so it stops at the first turn that fits too well.
+  var is_near = false
+  for turn in 0..4 {
+    width = break_width(missing, patch.turned(turn))
+    if width < min_break(level) { return false }
+    if width < break_limit(level) { is_near = true }
+  }
+
+  is_near
 }
 
 // How wide a break the patch leaves when it's turned to fit best, or 0 if it leaves none.

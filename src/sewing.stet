@@ -39,7 +39,7 @@ pub fn sew_bear(edit rng: Rng) -> Bear {
 fn weave(pattern: Pattern, colorway: Colorway, edit rng: Rng) -> Fabric {
   motifs = Motif.all.filter(motif => motif.pattern == pattern)
   grain = Grain.all[rng.below(Grain.all.size)]
-  thread = 25 * if pattern is :spotted { rng.between(30, 35) } else { rng.between(22, 28) }
+  thread = 25 * if pattern is :spotted { rng.between(30, 35) } else { rng.between(25, 32) }
   Fabric {
     motif: motifs[rng.below(motifs.size)],
     colorway,
