@@ -3,8 +3,11 @@ import markup
 import ./bear { Bear, Piece }
 import ./dye { Dye, Shade }
 import ./fabric { Fabric, Figure, Grain }
-import ./geometry { Point, Rect }
+import ./geometry { Point, Rect, mm, origin }
 import ./svg
+import ./swatch { Swatch, half_side, square }
+
+const border = 300
 
 pub fn whole_bear(teddy: Bear) -> Html {
   pieces = List.filled_by(teddy.pieces.size, i => sewn_piece(i, teddy.pieces[i]))
@@ -18,13 +21,38 @@ fn sewn_piece(index: Int, piece: Piece) -> Html {
   path = svg.polygon(piece.outline.corners)
   match piece.material {
     :fabric(fabric) => Html.join([
-      svg.clipped(index, path, cloth(fabric, piece.outline.bounds())),
+      svg.clipped("piece", index, path, cloth(fabric, piece.outline.bounds())),
       svg.stroked(path, 800),
       svg.stroked(path, 2400, dashes: "0.45 3.4"),
     ])
     :felt(color) => Html.join([svg.filled(path, color), svg.stroked(path, 600)])
     :button(color) => svg.filled(path, color)
   }
+}
+
+// A hole, around the origin. Its border is drawn inside it and a patch's outside it, so that
+// neither covers the fabric that a child has to compare.
+pub fn hole(number: Int) -> Html {
+  Html.join([
+    svg.filled(svg.rectangle(square), 0xffffff),
+    svg.stroked(svg.rectangle(Rect.around(origin, half_side - border / 2)), border),
+    svg.text(svg.bold("{number}"), Point { x: 0, y: 3 * mm }, 8 * mm),
+  ])
+}
+
+// A patch to cut out, around the origin.
+pub fn loose_patch(index: Int, patch: Swatch) -> Html {
+  cutting_line = svg.stroked(svg.rectangle(Rect.around(origin, half_side + border / 2)), border)
+  "{patch_cloth("patch", index, patch)}{cutting_line}"
+}
+
+fn patch_cloth(name: Literal, index: Int, patch: Swatch) -> Html {
+  cut = cloth(patch.fabric, Rect.around(patch.center, half_side))
+  centered = svg.moved(Point { x: -patch.center.x, y: -patch.center.y }, [cut])
+  flip = if patch.is_mirrored { -1 } else { 1 }
+  svg.clipped(name, index, svg.rectangle(square), """
+    <g transform="rotate({90 * patch.turn}) scale({flip} 1)">{centered}</g>
+    """)
 }
 
 // Draws enough of the fabric to cover `area`. This spells out every tile, since viewers and

@@ -10,6 +10,9 @@ pub data Point { x: Coordinate, y: Coordinate }
 
 pub const origin = Point { x: 0, y: 0 }
 
+// A point that's given in millimeters.
+pub fn at(x: Int, y: Int) -> Point { Point { x: x * mm, y: y * mm } }
+
 pub fn Point.plus(self, other: Point) -> Point { Point { x: @x + other.x, y: @y + other.y } }
 
 // An upright rectangle, which includes its border.

@@ -1,13 +1,39 @@
 // These tests run the real main on a simulated machine.
-import server/scenarios { run_command }
+import server/scenarios { CommandResult, read_file, run_command }
 
 fn with_tool(scene: fn()) { scenarios.run(main, autostart: false, scene) }
 
-test "the seed chooses the bear" with scenarios {
+test "the seed and the level choose the sheet" with scenarios {
   with_tool(() => {
-    first = run_command("--seed 1")
-    expect first.stdout.starts_with("<svg ")
-    expect run_command("--seed 1") == first
-    expect run_command("--seed 2") != first
+    first = run_command("sheet --seed 1")
+    expect first.stdout.starts_with("<svg ") and first.stdout.contains("Level 1 of 5")
+    expect run_command("sheet -s 1 -l 1") == first
+    expect run_command("sheet --seed 2") != first
+    expect run_command("sheet --seed 1 --level 5").stdout.contains("Level 5 of 5")
+  })
+}
+
+test "a sheet that's saved is the one that would be printed" with scenarios {
+  with_tool(() => {
+    expect run_command("sheet --seed 1 --out bear.svg") == CommandResult {}
+    expect read_file("bear.svg") == run_command("sheet --seed 1").stdout
+  })
+}
+
+test "a wrong command line is refused" with scenarios {
+  arguments =
+    each("", "sheet", "sheet -s -1", "sheet -s bear", "sheet -s 1 -l 0", "sheet -s 1 -l 6")
+  with_tool(() => {
+    result = run_command(arguments)
+    expect result.exit_code == 2 and result.stdout == "" and result.stderr != ""
+  })
+}
+
+test "a page that can't be saved is reported" with scenarios {
+  with_tool(() => {
+    expect run_command("sheet --seed 1 --out nowhere/bear.svg") == CommandResult {
+      exit_code: 1,
+      stderr: "teddy: \"nowhere/bear.svg\": no such file or folder\n",
+    }
   })
 }

@@ -167,6 +167,15 @@ fn break_width(missing: Swatch, patch: Swatch) -> Int {
   widest_break(missing, patch)?.width() else 0
 }
 
+// The smallest break that any wrong patch can be turned to leave in any hole.
+pub fn Puzzle.smallest_difference(self) -> Int {
+  require not @holes.is_empty()
+
+  differences =
+    @holes.flat_map(hole => @patches.map(patch => difference(hole.missing(), patch.swatch)))
+  differences.filter(width => width > 0).min() else panic("every hole has a near miss")
+}
+
 // The index of a hole's true patch, and how to turn that from the way it's offered.
 pub data Answer { patch: Size, turn: Turn }
 

@@ -4,7 +4,7 @@ import random { Rng }
 import ./bear { Bear, Material, Piece }
 import ./dye { Colorway }
 import ./fabric { Fabric, Grain, Motif, Pattern }
-import ./geometry { Point, mm }
+import ./geometry { Point, at, mm }
 import ./outline { Outline }
 
 const cream = Material.felt(0xfdf0d8)
@@ -103,5 +103,3 @@ fn stuffed(material: Material, center: Point, width: Int, height: Int, tilt: Int
 fn round(material: Material, center: Point, width: Int, height: Int) -> Piece {
   Piece { outline: Outline.oval(center, width * mm, height * mm), material }
 }
-
-fn at(x: Int, y: Int) -> Point { Point { x: x * mm, y: y * mm } }

@@ -17,7 +17,7 @@ pub fn document(title: Str, contents: [Html]) -> Text {
     <rect width="{width}" height="{height}" fill="#ffffff"/>
     {contents}</svg>
     """
-  picture.xml().replace("><", ">\n<") + "\n"
+  picture.xml() + "\n"
 }
 
 pub fn length(micrometers: Int) -> Text { "{F64(micrometers) / F64(mm)}" }
@@ -28,10 +28,10 @@ pub fn moved(to: Point, contents: [Html]) -> Html {
   "<g transform=\"translate({length(to.x)} {length(to.y)})\">{contents}</g>"
 }
 
-// The id has to be unique in the picture.
-pub fn clipped(id: Int, path: Str, contents: Html) -> Html {
+// The name and the index make an id, which has to be unique in the picture.
+pub fn clipped(name: Literal, index: Int, path: Str, contents: Html) -> Html {
   """
-    <clipPath id="clip-{id}"><path d="{path}"/></clipPath><g clip-path="url(#clip-{id})">{contents}</g>
+    <clipPath id="{name}-{index}"><path d="{path}"/></clipPath><g clip-path="url(#{name}-{index})">{contents}</g>
     """
 }
 
@@ -42,6 +42,17 @@ pub fn stroked(path: Str, width: Int, dashes: Str = "none") -> Html {
     <path d="{path}" fill="none" stroke="{ink}" stroke-width="{length(width)}" stroke-dasharray="{dashes}"/>
     """
 }
+
+pub type Anchor = start | middle | end
+
+// `at` is on the baseline.
+pub fn text(words: Html, at: Point, size: Int, anchor: Anchor = :middle) -> Html {
+  """
+    <text x="{length(at.x)}" y="{length(at.y)}" font-size="{length(size)}" text-anchor="{anchor.name}" fill="{ink}">{words}</text>
+    """
+}
+
+pub fn bold(words: Str) -> Html { "<tspan font-weight=\"bold\">{words}</tspan>" }
 
 pub fn polygon(corners: [Point]) -> Text {
   "M" + corners.map(corner => "{length(corner.x)} {length(corner.y)}").join("L") + "Z"

@@ -1,0 +1,48 @@
+// The layout that a sheet and its key share: the bear on the left, and the patches on the right.
+import markup
+import ./draw
+import ./geometry { Point, at, mm }
+import ./level { hardest }
+import ./puzzle { Puzzle }
+import ./svg
+
+const neck = at(91, 91)
+const columns = 3
+
+// Where a patch's label goes, from its middle.
+pub const label_point = Point { x: 0, y: 18_200 }
+
+// What's drawn at each hole and for each patch is centered on the origin.
+pub data Page { title: Text, subtitle: Text, hint: Text, holes: List<Html>, patches: List<Html> }
+
+pub fn Page.picture(self, made: Puzzle, seed: u64) -> Text {
+  var on_bear: List<Html> = [draw.whole_bear(made.bear)]
+  for index, hole in made.holes { on_bear.push(svg.moved(hole.center, [@holes[index]])) }
+
+  var contents: List<Html> = [svg.moved(neck, on_bear)]
+  for index, patch in @patches {
+    contents.push(svg.moved(patch_point(index, @patches.size), [patch]))
+  }
+
+  grade = "Level {made.level} of {hardest}"
+  smallest = "smallest difference {svg.length(made.smallest_difference())} mm"
+  contents.extend([
+    svg.text(svg.bold(@title), at(224, 15), 6800),
+    svg.text("{@subtitle}", at(224, 26), 4 * mm),
+    svg.text("{@hint}", at(10, 203), 3 * mm, :start),
+    svg.text("{grade} · {smallest} · seed {seed}", at(268, 203), 2600, :end),
+  ])
+  svg.document("{@title}. {grade}, seed {seed}", contents)
+}
+
+// The rows are centered beside the bear, and spread out a little when there are few of them.
+fn patch_point(index: Int, count: Int) -> Point {
+  rows = count.ceil_div(columns)
+  pitch = min(166 * mm / rows, 44 * mm)
+  Point {
+    x: (193 + 31 * (index % columns)) * mm,
+    y: 111 * mm + pitch * (index / columns) - pitch * (rows - 1) / 2,
+  }
+}
+
+pub fn letter(patch: Size) -> Text { "{Char(u8('A' + patch))}" }

@@ -1,0 +1,24 @@
+// The child's page: the bear with its holes, and the patches to choose from.
+import markup
+import ./draw
+import ./geometry { mm }
+import ./page { Page, label_point, letter }
+import ./puzzle { Puzzle }
+import ./svg
+
+pub fn picture(made: Puzzle, seed: u64) -> Text uses nothing {
+  Page {
+    title: "Patch the Teddy Bear",
+    subtitle: "Name " + "_".repeat(28),
+    hint: "Find the patch that continues the pattern in each hole. You may turn the patches.",
+    holes: List.filled_by(made.holes.size, index => draw.hole(index + 1)),
+    patches: List.filled_by(made.patches.size, index => labeled_patch(made, index)),
+  }.picture(made, seed)
+}
+
+fn labeled_patch(made: Puzzle, index: Size) -> Html {
+  Html.join([
+    draw.loose_patch(index, made.patches[index].swatch),
+    svg.text(svg.bold(letter(index)), label_point, 5 * mm),
+  ])
+}
