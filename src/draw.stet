@@ -46,6 +46,13 @@ pub fn loose_patch(index: Int, patch: Swatch) -> Html {
   "{patch_cloth("patch", index, patch)}{cutting_line}"
 }
 
+// A patch that's stitched into the hole with this index, around the origin.
+pub fn sewn_patch(index: Int, patch: Swatch) -> Html {
+  edge = svg.rectangle(square)
+  stitches = svg.stroked(edge, 2400, dashes: "0 1.75 0.5 1.75")
+  Html.join([patch_cloth("mend", index, patch), svg.stroked(edge, border), stitches])
+}
+
 fn patch_cloth(name: Literal, index: Int, patch: Swatch) -> Html {
   cut = cloth(patch.fabric, Rect.around(patch.center, half_side))
   centered = svg.moved(Point { x: -patch.center.x, y: -patch.center.y }, [cut])

@@ -21,6 +21,11 @@ pub data Stretch { side: Turn, from: Along, to: Along } where from <= to
 
 pub fn Stretch.width(self) -> Int { (@to - @from) * step }
 
+// The stretch's two ends, a millimeter outside the edge.
+pub fn Stretch.ends_outside(self) -> [Point; 2] {
+  [probe(@side, @from, -visible_depth), probe(@side, @to, -visible_depth)]
+}
+
 fn probe(side: Turn, along: Along, depth: Depth) -> Point {
   Point { x: along * step - half_side, y: depth * step - half_side }.turned(side)
 }

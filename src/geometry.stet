@@ -19,12 +19,11 @@ pub fn Point.plus(self, other: Point) -> Point { Point { x: @x + other.x, y: @y 
 pub data Rect { left: Coordinate, top: Coordinate, right: Coordinate, bottom: Coordinate }
 
 pub fn Rect.around(center: Point, reach: Int) -> Rect {
-  Rect {
-    left: center.x - reach,
-    top: center.y - reach,
-    right: center.x + reach,
-    bottom: center.y + reach,
-  }
+  Rect { left: center.x, top: center.y, right: center.x, bottom: center.y }.grown(reach)
+}
+
+pub fn Rect.grown(self, reach: Int) -> Rect {
+  Rect { left: @left - reach, top: @top - reach, right: @right + reach, bottom: @bottom + reach }
 }
 
 pub fn Rect.enclosing(points: [Point]) -> Rect {

@@ -1,5 +1,6 @@
 import cli
 import io
+import ./key
 import ./level { Level }
 import ./maker { make_puzzle }
 import ./puzzle { Puzzle }
@@ -8,6 +9,7 @@ import ./sheet
 // Makes missing-patch puzzles for preschoolers, as SVG pages.
 type Command =
   | sheet(PageOptions)  // make a sheet: a bear with holes, and patches to choose from
+  | key(PageOptions)    // make the key to that sheet, which shows the mended bear
 
 data PageOptions {
   seed: u64,         // the number that chooses the bear
@@ -30,6 +32,7 @@ fn main() -> u8 {
 fn run(command: Command) {
   match command {
     :sheet(options) => write_page(options, sheet.picture)
+    :key(options) => write_page(options, key.picture)
   }
 }
 

@@ -37,3 +37,12 @@ test "a page that can't be saved is reported" with scenarios {
     }
   })
 }
+
+test "a key has a remark for every patch" with scenarios {
+  with_tool(() => {
+    page = run_command("key --seed 1 --level 5").stdout
+    expect page.contains("The Mended Bear")
+    for hole in 1..=5 { expect page.count("</tspan> hole {hole}") == 1 }
+    expect ["shifted", "mirrored", "other repeat"].sum(flaw => page.count(flaw)) == 10
+  })
+}

@@ -9,9 +9,6 @@ import ./svg
 const neck = at(91, 91)
 const columns = 3
 
-// Where a patch's label goes, from its middle.
-pub const label_point = Point { x: 0, y: 18_200 }
-
 // What's drawn at each hole and for each patch is centered on the origin.
 pub data Page { title: Text, subtitle: Text, hint: Text, holes: List<Html>, patches: List<Html> }
 

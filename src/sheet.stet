@@ -1,8 +1,8 @@
 // The child's page: the bear with its holes, and the patches to choose from.
 import markup
 import ./draw
-import ./geometry { mm }
-import ./page { Page, label_point, letter }
+import ./geometry { at, mm }
+import ./page { Page, letter }
 import ./puzzle { Puzzle }
 import ./svg
 
@@ -19,6 +19,6 @@ pub fn picture(made: Puzzle, seed: u64) -> Text uses nothing {
 fn labeled_patch(made: Puzzle, index: Size) -> Html {
   Html.join([
     draw.loose_patch(index, made.patches[index].swatch),
-    svg.text(svg.bold(letter(index)), label_point, 5 * mm),
+    svg.text(svg.bold(letter(index)), at(0, 17), 4500),
   ])
 }

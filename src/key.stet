@@ -1,0 +1,74 @@
+// The teacher's page: the mended bear, and what's right or wrong with each patch.
+import markup
+import ./draw
+import ./edge { widest_break }
+import ./geometry { Point, Rect, Turn, at, mm, origin, undo }
+import ./page { Page, letter }
+import ./puzzle { Flaw, Patch, Puzzle }
+import ./svg
+import ./swatch { half_side }
+
+pub fn picture(made: Puzzle, seed: u64) -> Text uses nothing {
+  answers =
+    List.filled_by(made.holes.size, hole => "{hole + 1} = {letter(made.answer(hole).patch)}")
+  Page {
+    title: "The Mended Bear",
+    subtitle: answers.join(", "),
+    hint: "A red bar marks where a wrong patch still breaks the pattern when it's turned to fit best.",
+    holes: List.filled_by(made.holes.size, hole => mend(made, hole)),
+    patches: List.filled_by(made.patches.size, index => marked_patch(made, index)),
+  }.picture(made, seed)
+}
+
+// This sews in the patch that was offered, so the picture itself shows that the answer is right.
+fn mend(made: Puzzle, hole: Size) -> Html {
+  answer = made.answer(hole)
+  tag = svg.circle(origin, 3500)
+  Html.join([
+    draw.sewn_patch(hole, made.patches[answer.patch].swatch.turned(answer.turn)),
+    svg.filled(tag, 0xffffff),
+    svg.stroked(tag, 300),
+    svg.text(svg.bold(letter(answer.patch)), Point { x: 0, y: 1500 }, 4200),
+  ])
+}
+
+fn marked_patch(made: Puzzle, index: Size) -> Html {
+  patch = made.patches[index]
+  (mark, remark) = match patch.flaw {
+    some(flaw) => (break_bar(made, patch), copy flaw_words(flaw))
+    none => (
+      svg.stroked(svg.rectangle(Rect.around(origin, half_side + mm)), 800),
+      "hole {patch.hole + 1}{turn_words(made.answer(patch.hole).turn)}",
+    )
+  }
+
+  Html.join([
+    draw.loose_patch(index, patch.swatch),
+    mark,
+    svg.text("{svg.bold(letter(index))} {remark}", at(0, 17), 2900),
+  ])
+}
+
+fn break_bar(made: Puzzle, patch: Patch) -> Html {
+  missing = made.holes[patch.hole].missing()
+  breaks = List.filled_by(4, turn => {
+    widest_break(missing, patch.swatch.turned(turn)) else panic("a wrong patch always breaks")
+  })
+
+  best_turn = breaks.find_min_by(stretch => stretch.width()) else panic("there are four turns")
+  line = Rect.enclosing(breaks[best_turn].ends_outside().map(end => end.turned(undo(best_turn))))
+  svg.filled(svg.rectangle(line.grown(500)), 0xe01b24)
+}
+
+table flaw_words(flaw: Flaw) -> Str {
+  :shifted  => "shifted"
+  :mirrored => "mirrored"
+  :rewoven  => "other repeat"
+}
+
+table turn_words(turn: Turn) -> Str {
+  0 => ""
+  1 => ", turn right"
+  2 => ", half turn"
+  3 => ", turn left"
+}
