@@ -5,16 +5,24 @@ import ./level { Level }
 import ./maker { make_puzzle }
 import ./puzzle { Puzzle }
 import ./sheet
+import ./year { Week }
 
 // Makes missing-patch puzzles for preschoolers, as SVG pages.
 type Command =
   | sheet(PageOptions)  // make a sheet: a bear with holes, and patches to choose from
   | key(PageOptions)    // make the key to that sheet, which shows the mended bear
+  // save a sheet and its key for each week, from easy to hard
+  | year(folder: cli.File, YearOptions)
 
 data PageOptions {
   seed: u64,         // the number that chooses the bear
   level: Level = 1,  // from 1, with large differences, to 5, with small ones
   out: cli.File?,    // save the page here, and don't print it
+}
+
+data YearOptions {
+  seed: u64,         // the number that chooses the year's bears
+  weeks: Week = 36,  // how many weeks the year has
 }
 
 Command is cli.Cli
@@ -33,10 +41,22 @@ fn run(command: Command) {
   match command {
     :sheet(options) => write_page(options, sheet.picture)
     :key(options) => write_page(options, key.picture)
+    :year(folder, options) => save_year(folder.path(), options)
   }
 }
 
 fn write_page(options: PageOptions, draw: fn(Puzzle, u64) -> Text) {
   picture = draw(make_puzzle(options.seed, options.level), options.seed)
   io.save_or_print(options.out?.path(), add => add(picture))
+}
+
+fn save_year(folder: Path, options: YearOptions) {
+  io.make_folders(folder)
+  for week in 1..=options.weeks {
+    seed = year.seed_in(week, options.seed)
+    made = make_puzzle(seed, year.level_in(week, options.weeks))
+    io.save("{folder}/sheet-{week.zero_pad(2)}.svg", sheet.picture(made, seed))
+    io.save("{folder}/key-{week.zero_pad(2)}.svg", key.picture(made, seed))
+    Console.print("week {week}: level {made.level}, seed {seed}")
+  }
 }

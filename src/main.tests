@@ -21,8 +21,17 @@ test "a sheet that's saved is the one that would be printed" with scenarios {
 }
 
 test "a wrong command line is refused" with scenarios {
-  arguments =
-    each("", "sheet", "sheet -s -1", "sheet -s bear", "sheet -s 1 -l 0", "sheet -s 1 -l 6")
+  arguments = each(
+    "",
+    "sheet",
+    "sheet -s -1",
+    "sheet -s bear",
+    "sheet -s 1 -l 0",
+    "sheet -s 1 -l 6",
+    "year -s 1",
+    "year out -s 1 -w 0",
+    "year out -s 1 -w 54",
+  )
   with_tool(() => {
     result = run_command(arguments)
     expect result.exit_code == 2 and result.stdout == "" and result.stderr != ""
@@ -44,5 +53,18 @@ test "a key has a remark for every patch" with scenarios {
     expect page.contains("The Mended Bear")
     for hole in 1..=5 { expect page.count("</tspan> hole {hole}") == 1 }
     expect ["shifted", "mirrored", "other repeat"].sum(flaw => page.count(flaw)) == 10
+  })
+}
+
+test "each page of a year can be made again from its seed and level" with scenarios {
+  with_tool(() => {
+    result = run_command("year bears --seed 7 --weeks 2")
+    (first, second) = (year.seed_in(1, 7), year.seed_in(2, 7))
+    expect result
+      == CommandResult { stdout: "week 1: level 1, seed {first}\nweek 2: level 5, seed {second}\n" }
+    for page in ["sheet", "key"] {
+      expect read_file("bears/{page}-01.svg") == run_command("{page} -s {first} -l 1").stdout
+      expect read_file("bears/{page}-02.svg") == run_command("{page} -s {second} -l 5").stdout
+    }
   })
 }

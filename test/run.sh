@@ -21,5 +21,13 @@ expect_text() {
 expect_exit 0 "$PROGRAM" sheet --seed 1
 expect_text out '</svg>'
 
+# The longest year, from the largest seed.
+expect_exit 0 "$PROGRAM" year class/bears --seed 18446744073709551615 --weeks 53
+expect_text out 'week 53: level 5'
+[ "$(cksum class/bears/*.svg | cut -d ' ' -f 1 | sort -u | wc -l)" -eq 106 ]
+
+expect_exit 2 "$PROGRAM" key --seed 1 --level 6
+expect_text err --level
+
 expect_exit 0 "$PROGRAM" --help
 expect_text out usage
