@@ -31,6 +31,8 @@ PageOptions is cli.Cli {
   seed as "-s --seed", level as "-l --level", out as "-o --out"
 }
 
+YearOptions is cli.Cli { seed as "-s --seed", weeks as "-w --weeks" }
+
 fn main() -> u8 {
   command = cli.read<Command>("teddy") catch e { return cli.report(e) }
   run(command) catch e { return io.report(1, "teddy: {e}") }

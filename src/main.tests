@@ -21,20 +21,20 @@ test "a sheet that's saved is the one that would be printed" with scenarios {
 }
 
 test "a wrong command line is refused" with scenarios {
-  arguments = each(
-    "",
-    "sheet",
-    "sheet -s -1",
-    "sheet -s bear",
-    "sheet -s 1 -l 0",
-    "sheet -s 1 -l 6",
-    "year -s 1",
-    "year out -s 1 -w 0",
-    "year out -s 1 -w 54",
+  (arguments, complaint) = each(
+    ("", "a command is needed"),
+    ("sheet", "--seed is needed"),
+    ("sheet -s -1", "--seed is out of range"),
+    ("sheet -s bear", "--seed has to be an integer"),
+    ("sheet -s 1 -l 0", "--level must be 1 to 5"),
+    ("sheet -s 1 -l 6", "--level must be 1 to 5"),
+    ("year -s 1", "too few arguments for FOLDER: expected 1"),
+    ("year out -s 1 -w 0", "--weeks must be 1 to 53"),
+    ("year out -s 1 -w 54", "--weeks must be 1 to 53"),
   )
   with_tool(() => {
-    result = run_command(arguments)
-    expect result.exit_code == 2 and result.stdout == "" and result.stderr != ""
+    expect run_command(arguments)
+      == CommandResult { exit_code: 2, stderr: "teddy: {complaint} (see --help)\n" }
   })
 }
 
