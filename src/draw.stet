@@ -34,7 +34,7 @@ fn sewn_piece(index: Int, piece: Piece) -> Html {
 // neither covers the fabric that a child has to compare.
 pub fn hole(number: Int) -> Html {
   Html.join([
-    svg.filled(svg.rectangle(square), 0xffffff),
+    svg.filled(svg.rectangle(square), svg.white),
     svg.stroked(svg.rectangle(Rect.around(origin, half_side - border / 2)), border),
     svg.text(svg.bold("{number}"), Point { x: 0, y: 3 * mm }, 8 * mm),
   ])

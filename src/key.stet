@@ -26,7 +26,7 @@ fn mend(made: Puzzle, hole: Size) -> Html {
   tag = svg.circle(origin, 3500)
   Html.join([
     draw.sewn_patch(hole, made.patches[answer.patch].swatch.turned(answer.turn)),
-    svg.filled(tag, 0xffffff),
+    svg.filled(tag, svg.white),
     svg.stroked(tag, 300),
     svg.text(svg.bold(letter(answer.patch)), Point { x: 0, y: 1500 }, 4200),
   ])

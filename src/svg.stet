@@ -4,18 +4,19 @@ import ./dye { Color }
 import ./geometry { Point, Rect, mm }
 
 pub const ink = "#4a3226"
+pub const white = 0xffffff
 
 // A landscape page that fits on both A4 and US Letter paper at full size.
-pub const page_width = 279 * mm
-pub const page_height = 210 * mm
+const page_width = 279 * mm
+const page_height = 210 * mm
 
 pub fn document(title: Str, contents: [Html]) -> Text {
   (width, height) = (length(page_width), length(page_height))
+  paper = filled(rectangle(Rect { left: 0, top: 0, right: page_width, bottom: page_height }), white)
   picture: Html = """
     <svg xmlns="http://www.w3.org/2000/svg" width="{width}mm" height="{height}mm" viewBox="0 0 {width} {height}" font-family="Verdana, DejaVu Sans, sans-serif">
     <title>{title}</title>
-    <rect width="{width}" height="{height}" fill="#ffffff"/>
-    {contents}</svg>
+    {paper}{contents}</svg>
     """
   picture.xml() + "\n"
 }
