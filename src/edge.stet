@@ -49,21 +49,25 @@ fn clashes(missing: Swatch, patch: Swatch, side: Turn, along: Along) -> Bool {
     if patch.dye_at(probe(side, along, depth)).shade == shade { return false }
   }
 
-  is_steady(missing, side, along)
+  // Without this, a thin line that's shifted by its own width would count as one break of twice
+  // that, though its two copies may still meet between the probes.
+  next = probe(side, min(along + 1, steps_per_side), 0)
+  missing.dye_at(next).shade == shade and is_steady(missing, side, along)
 }
 
-// A break is a stretch where the fabric would have kept its shade from 1 mm outside the hole to
-// 1 mm inside it, and the patch's first millimeter has none of that shade.
+// A break is a stretch where the fabric would have had one shade throughout, from 1 mm outside the
+// hole to 1 mm inside it, and the patch's first millimeter has none of that shade.
 pub spec fn is_break(missing: Swatch, patch: Swatch, stretch: Stretch) -> Bool {
   every along in stretch.from..=stretch.to { is_cut_off(missing, patch, stretch.side, along) }
 }
 
 spec fn is_cut_off(missing: Swatch, patch: Swatch, side: Turn, along: Along) -> Bool {
   shade = missing.dye_at(probe(side, along, 0)).shade
-  every depth in -4..=4 {
-    point = probe(side, along, depth)
-    missing.dye_at(point).shade == shade and (depth < 0 or patch.dye_at(point).shade != shade)
-  }
+  (along == steps_per_side or missing.dye_at(probe(side, along + 1, 0)).shade == shade)
+    and every depth in -4..=4 {
+      point = probe(side, along, depth)
+      missing.dye_at(point).shade == shade and (depth < 0 or patch.dye_at(point).shade != shade)
+    }
 }
 
 pub proof fn a_break_ends_the_pattern(missing: Swatch, patch: Swatch, stretch: Stretch) {

@@ -16,7 +16,7 @@ test "shifted stripes leave a break as wide as the shift, less a step" {
 
 test "a break is found where the stripes part" {
   expect widest_break(cut(:awning, 6 * mm), cut(:awning, 9 * mm))
-    == Stretch { side: 0, from: 12, to: 23 }
+    == Stretch { side: 2, from: 25, to: 36 }
 }
 
 test "swapped stripes break a whole side, and crosswise ones a whole stripe" {
@@ -52,4 +52,16 @@ test "a hole isn't fair if a stripe ends along its edge, or no pattern crosses i
   expect not is_fair(cut(:awning, each(-500, 0, 500)))
   expect is_fair(cut(:polka, 6 * mm, 6 * mm))
   expect not is_fair(cut(:polka, 12 * mm, 12 * mm))
+}
+
+test "two narrow breaks side by side aren't one wide one" {
+  // On the top side, the fabric's thin line and the patch's overlap by less than a step.
+  tartan = Fabric { motif: :tartan, colorway: :plum, grain: :upright, thread: 650 }
+  missing = Swatch { fabric: tartan, center: Point { x: 36_690, y: 82_669 } }
+  patch = Swatch {
+    fabric: Fabric { ..tartan, thread: 713 },
+    center: Point { x: 39_374, y: 91_515 },
+  }
+
+  expect widest_break(missing, patch) is some(widest) and widest.width() < 2 * mm
 }
