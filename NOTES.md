@@ -8,6 +8,16 @@
 1. Exactly one offered patch continues the pattern in each hole, even when the patches are turned.
 2. Every wrong patch disagrees somewhere along the hole's edge, where a child can see it, whichever way it's turned.
 3. No hole crosses a seam, and no two holes touch.
-4. A sheet of a higher level has smaller differences than any sheet of a lower level.
+4. Every hole has a wrong patch with a smaller difference than any on a sheet of a lower level.
 5. The key shows the sheet's own bear, mended with the patches that it names.
 6. The same seed and level always give the same sheet.
+
+## Other rules
+- Every bear has stripes, checks and spots. Each hole is in a different piece, of a different color, and every pattern gets a hole before any gets a second.
+- The pattern crosses at least two sides of a hole, and no stripe or dot ends within 1 mm of its edge for more than 4 mm, where the true patch would look wrong.
+- Each hole is offered two wrong patches of its own color. They have different flaws, and differ visibly from each other.
+- A striped patch is never mirrored, since it would fit again once it's turned.
+- From level 3, every sheet has a shifted patch, a mirrored one and one with another repeat. Levels 1 and 2 may lack a kind.
+- A seed is from 0 to 2^64 − 1, and gives a different bear at each level. A year has 1 to 53 weeks, and prints each week's level and seed.
+- Saving replaces a file of the same name, and leaves a folder's other files alone.
+- The exit code is 2 for a wrong command line, and 1 if a page can't be saved.
