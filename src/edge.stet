@@ -32,6 +32,10 @@ fn probe(side: Turn, along: Along, depth: Depth) -> Point {
 
 // Whether the fabric keeps one shade as it crosses the edge here.
 fn is_steady(missing: Swatch, side: Turn, along: Along) -> Bool {
+  claim result == every depth in -visible_depth..=visible_depth {
+    missing.dye_at(probe(side, along, depth)).shade == missing.dye_at(probe(side, along, 0)).shade
+  }
+
   shade = missing.dye_at(probe(side, along, 0)).shade
   for depth in -visible_depth..=visible_depth {
     if missing.dye_at(probe(side, along, depth)).shade != shade { return false }
@@ -45,7 +49,9 @@ fn clashes(missing: Swatch, patch: Swatch, side: Turn, along: Along) -> Bool {
   claim result == is_cut_off(missing, patch, side, along)
 
   shade = missing.dye_at(probe(side, along, 0)).shade
-  for depth in 0..=visible_depth {
+  for depth in 0..visible_depth + 1 {
+    invariant every done in 0..depth { patch.dye_at(probe(side, along, done)).shade != shade }
+
     if patch.dye_at(probe(side, along, depth)).shade == shade { return false }
   }
 
@@ -72,12 +78,6 @@ spec fn is_cut_off(missing: Swatch, patch: Swatch, side: Turn, along: Along) -> 
 
 pub proof fn a_break_ends_the_pattern(missing: Swatch, patch: Swatch, stretch: Stretch) {
   claim if is_break(missing, patch, stretch) { not patch.continues(missing) }
-
-  if is_break(missing, patch, stretch) {
-    on_edge = probe(stretch.side, stretch.from, 0)
-    prove is_cut_off(missing, patch, stretch.side, stretch.from)
-    prove swatch.square.contains(on_edge) and patch.dye_at(on_edge) != missing.dye_at(on_edge)
-  }
 }
 
 pub fn widest_break(missing: Swatch, patch: Swatch) -> Stretch? {

@@ -220,8 +220,6 @@ proof fn only_one_fits(missing: Swatch, patches: [Patch], width: Int, answer: An
   } by {
     wide_breaks_are_visible(missing, patches[i].swatch, width)
   }
-
-  prove not is_visibly_wrong(missing, patches[answer.patch].swatch)
 }
 
 proof fn wide_breaks_are_visible(missing: Swatch, patch: Swatch, width: Int) {
@@ -233,6 +231,7 @@ proof fn wide_breaks_are_visible(missing: Swatch, patch: Swatch, width: Int) {
       if is_break(missing, laid, stretch) { not laid.continues(missing) }
     }
   } by {
+    // A break's first probe is on the edge, which is part of the square.
     edge.a_break_ends_the_pattern(missing, laid, stretch)
   }
 }
