@@ -10,7 +10,7 @@ Build it with `stet release -o out/teddy`, and then:
 
 `year` saves bears/sheet-01.svg, bears/key-01.svg and so on, from level 1 up to level 5. Every page shows its seed and level, so it can be made again.
 
-Print the pages in landscape at full size, on A4 or US Letter. Holes and patches are then 24 mm wide, and children can cut the patches out and try them.
+Print the pages in landscape, at full size and with no margins, on A4 or US Letter. Holes and patches are then 24 mm wide, and children can cut the patches out and try them.
 
 ## Levels
 A wrong patch's *difference* is the widest break in the pattern that it leaves along the hole's edge, when it's turned to fit best. A break only counts if it's in shade (light, medium or dark), and 1 mm deep on both sides of the edge. It's measured at every quarter of a millimeter.
