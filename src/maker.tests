@@ -26,6 +26,12 @@ test "each hole is offered its true patch and two near misses, which are what th
   }
 }
 
+test "a seed gives a different bear at each level" {
+  set_time_limit(120s)
+  bears = List.filled_by(5, index => make_puzzle(7, index + 1).bear)
+  expect bears.all(teddy => bears.count(other => other == teddy) == 1)
+}
+
 fn flaw_of(offered: Swatch, hole: Hole) -> Flaw? {
   if offered.fabric.repeat() != hole.fabric.repeat() { return :rewoven }
   if offered.center != hole.center { return :shifted }

@@ -37,3 +37,7 @@ test "two years don't repeat a seed" {
   expect Set.of(List.filled_by(2 * 53, index => seed_in(index % 53 + 1, u64(index / 53)))).size
     == 2 * 53
 }
+
+test "a year has the seeds that it had in the first release" {
+  expect [seed_in(1, 2027), seed_in(3, 2027)] == [5_257_401, 5_257_403]
+}
