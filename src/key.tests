@@ -3,7 +3,8 @@ import ./fabric { Fabric, Grain, Motif }
 import ./maker { make_puzzle }
 import ./sheet
 import ./swatch { Swatch }
-import ./viewer { Spot, View }
+import /test/solver { check_pages, rim }
+import /test/viewer { Spot, View }
 
 test "a patch is drawn in the colors that the rules see" {
   fabric = Fabric { motif: each(Motif.all), colorway: :plum, grain: each(Grain.all), thread: 650 }
@@ -21,65 +22,18 @@ test "a patch is drawn in the colors that the rules see" {
   }
 }
 
-// The colors around a labeled square, at every 0.2 mm of each side, clockwise from the top left.
-// The sides are 24 mm long, and `reach` mm from the middle.
-fn rim(view: View, label: Str, reach: F64) -> List<Int> {
-  center = view.labels.get(label) else panic("the page lacks a label")
-  List.filled_by(4 * 120, i => {
-    along = F64(i % 120) * 0.2 - 11.9003
-    (x, y) = [(along, -reach), (reach, along), (-along, reach), (-reach, -along)][i / 120]
-    view.color_at(Spot { x: center.x + x, y: center.y + y })
-  })
-}
-
-fn gray(color: Int) -> Int {
-  (299 * (color >> 16) + 587 * ((color >> 8) & 255) + 114 * (color & 255)) / 1000
-}
-
-// The longest stretch of one side, in tenths of a millimeter, where a gray copy shows a mismatch.
-fn mismatch(hole_rim: [Int], patch_rim: [Int], turn: Int) -> Int {
-  var longest = 0, run = 0
-  for i, color in hole_rim {
-    if i % 120 == 0 { run = 0 }
-    contrast = (gray(color) - gray(patch_rim[(i - 120 * turn).floor_mod(480)])).abs()
-    run = if contrast >= 60 { run + 2 } else { 0 }
-    longest = max(longest, run)
-  }
-
-  longest
-}
-
+// test/many_sheets.stet does this for many more seeds.
 test "trying every patch of a printed sheet every way round finds the key's answers, and no others" {
   set_time_limit(120s)
   (seed, level) = (u64(each(11, 12)), each(1..=5))
   made = make_puzzle(seed, level)
-  (sheet_view, key_text) = (View(sheet.picture(made, seed)), picture(made, seed))
-  letters = "A B C D E F G H I J K L M N O".words().filter(name => sheet_view.labels.has(name))
-  patch_rims = letters.map(name => rim(sheet_view, name, 11.999))
-  (least, limit) = [(60, 250), (50, 60), (40, 50), (30, 40), (20, 30)][level - 1]
-  expect letters.size == made.patches.size
+  check_pages(sheet.picture(made, seed), picture(made, seed), level)
+}
 
-  for number in 1..=made.holes.size {
-    expect rim(sheet_view, "{number}", 11.999).all(color => color == 0xffffff)
-    hole_rim = rim(sheet_view, "{number}", 12.001)
-    expect letters.count(name => key_text.contains("{number} = {name}")) == 1
-    for index, name in letters {
-      mismatches = List.filled_by(4, turn => mismatch(hole_rim, patch_rims[index], turn))
-      if key_text.contains("{number} = {name}") {
-        advice = ["", ", turn right", ", half turn", ", turn left"]
-        turn =
-          advice.find_where(words => key_text.contains(">{name}</tspan> hole {number}{words}<"))
-
-        // One sample may straddle the border of a slanting stripe or a dot.
-        expect turn is some(advised) and mismatches[advised] <= 2
-      } else {
-        expect mismatches.all(width => width >= least)
-      }
-    }
-  }
-
-  printed = key_text.cut_text("smallest difference ").1?.cut(' ').0.to_float()
-  expect printed is some(width) and F64(least) <= 10.0 * width < F64(limit)
+test "a true patch matches exactly where two slanting borders cross its edge side by side" {
+  (seed, level) = each((u64(271), 1), (u64(255), 4))
+  made = make_puzzle(seed, level)
+  check_pages(sheet.picture(made, seed), picture(made, seed), level)
 }
 
 test "the key's bear is the sheet's, with each hole in one fabric and mended" {
