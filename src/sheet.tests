@@ -1,6 +1,10 @@
 import crc
+import ./geometry { Point }
 import ./level { Level }
 import ./maker { make_puzzle }
+import ./swatch { Swatch }
+import /test/solver { ring }
+import /test/viewer { View }
 
 fn checksum(seed: u64, level: Level) -> u32 {
   crc.crc32(0, picture(make_puzzle(seed, level), seed))
@@ -18,4 +22,39 @@ test checksum {
   0, 1               => 0xc2b69ee9
   2027, 3            => 0x512252db
   u64.max_value(), 5 => 0xdaedc3ca
+}
+
+// Whether the page has the swatch's colors all around a labeled square, `reach` mm from its middle.
+fn shows(view: View, label: Str, reach: F64, fabric: Swatch) -> Bool {
+  center = view.labels.get(label) else return false
+  ring(view, label, reach).all(spot => {
+    // A spot is between whole micrometers, and on a border it may have the color of either side.
+    (x, y) = (micrometers(spot.x - center.x), micrometers(spot.y - center.y))
+    color = view.color_at(spot)
+    [(-1, -1), (-1, 1), (1, -1), (1, 1)].any(((dx, dy)) => {
+      fabric.dye_at(Point { x: x + dx, y: y + dy }).color() == color
+    })
+  })
+}
+
+fn micrometers(length: F64) -> Int { (1000.0 * length).round().to_int() else panic("it's finite") }
+
+test "a millimeter on each side of an edge is drawn as the rules see it" {
+  set_time_limit(120s)
+  made = make_puzzle(15, each(1, 5))
+  view = View(picture(made, 15))
+  for depth in [0.01, 0.25, 0.5, 0.75, 1.0] {
+    for index, hole in made.holes {
+      expect shows(view, "{index + 1}", 12.0 + depth, hole.missing())
+    }
+
+    for index, patch in made.patches {
+      expect shows(view, letter(index), 12.0 - depth, patch.swatch)
+    }
+  }
+}
+
+test "a sheet fits on both A4 and US Letter at full size" {
+  size = View(picture(make_puzzle(15, 1), 15)).size
+  expect size.x <= 279.4 and size.y <= 210.0
 }

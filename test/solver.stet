@@ -30,10 +30,11 @@ const advice = ["", ", turn right", ", half turn", ", turn left"]
 pub fn check_pages(sheet_text: Str, key_text: Str, level: Int) {
   grade = grades[level - 1]
   sheet = View(sheet_text)
-  letters = "A B C D E F G H I J K L M N O P".words().filter(name => sheet.labels.has(name))
+  letters = "ABCDEFGHIJKLMNOP".char_list().map(c => "{c}").filter(name => sheet.labels.has(name))
   patch_rims = letters.map(name => rim(sheet, name, inside_edge))
   ensure(letters.size == 3 * grade.holes, "there are {letters.size} patches")
   ensure(not sheet.labels.has("{grade.holes + 1}"), "there are too many holes")
+  check_ink(sheet, List.filled_by(grade.holes, index => "{index + 1}"), letters)
 
   for number in 1..=grade.holes {
     is_blank = rim(sheet, "{number}", inside_edge).all(color => color == 0xffffff)
@@ -62,15 +63,34 @@ pub fn check_pages(sheet_text: Str, key_text: Str, level: Int) {
   )
 }
 
-// The colors around a labeled square, at every 0.2 mm of each side, clockwise from the top left.
-// The sides are 24 mm long, and `reach` mm from the middle.
-pub fn rim(view: View, label: Str, reach: F64) -> List<Int> {
+// A child compares the millimeter around each hole with the first millimeter of each patch, so no
+// line or lettering may cover those. The lines to cut along are on the other side of each edge.
+fn check_ink(sheet: View, numbers: [Text], letters: [Text]) {
+  for name in numbers + letters {
+    inward = if numbers.has(name) { -1.0 } else { 1.0 }
+    for depth in [0.001, 0.5, 1.0] {
+      is_covered = ring(sheet, name, 12.0 - inward * depth).any(spot => sheet.has_ink_at(spot))
+      ensure(not is_covered, "there's ink {depth} mm into the fabric at {name}")
+    }
+
+    is_outlined = ring(sheet, name, 12.0 + inward * 0.1).all(spot => sheet.has_ink_at(spot))
+    ensure(is_outlined, "{name} has no outline")
+  }
+}
+
+// The spots around a labeled square, at every 0.2 mm of each side, clockwise from the top left. The
+// sides are 24 mm long, and `reach` mm from the middle.
+pub fn ring(view: View, label: Str, reach: F64) -> List<Spot> {
   center = view.labels.get(label) else panic("the page lacks a label")
   List.filled_by(4 * 120, i => {
     along = F64(i % 120) * 0.2 - 11.9003
     (x, y) = [(along, -reach), (reach, along), (-along, reach), (-reach, -along)][i / 120]
-    view.color_at(Spot { x: center.x + x, y: center.y + y })
+    Spot { x: center.x + x, y: center.y + y }
   })
+}
+
+pub fn rim(view: View, label: Str, reach: F64) -> List<Int> {
+  ring(view, label, reach).map(spot => view.color_at(spot))
 }
 
 fn gray(color: Int) -> Int {
