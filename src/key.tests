@@ -27,13 +27,13 @@ test "trying every patch of a printed sheet every way round finds the key's answ
   set_time_limit(120s)
   (seed, level) = (u64(each(11, 12)), each(1..=5))
   made = make_puzzle(seed, level)
-  check_pages(sheet.picture(made, seed), picture(made, seed), level)
+  check_pages(sheet.picture(made, seed), picture(made, seed), seed, level)
 }
 
 test "a true patch matches exactly where two slanting borders cross its edge side by side" {
   (seed, level) = each((u64(271), 1), (u64(255), 4))
   made = make_puzzle(seed, level)
-  check_pages(sheet.picture(made, seed), picture(made, seed), level)
+  check_pages(sheet.picture(made, seed), picture(made, seed), seed, level)
 }
 
 test "the key's bear is the sheet's, with each hole in one fabric and mended" {
@@ -83,4 +83,30 @@ test "a red bar lies where its patch disagrees, when that's turned to fit best" 
       expect patch_rim[i] != hole_rim[(i + 120 * best_turn) % 480]
     }
   }
+}
+
+test "the key says what was done to each wrong patch" {
+  set_time_limit(120s)
+  made = make_puzzle(14, 3)
+  view = View(picture(made, 14))
+  var seen = Set<Text>()
+  for index, patch in made.patches {
+    // This goes by the cloth that's drawn, and not by the flaw that the search noted for it.
+    (offered, hole) = (patch.swatch, made.holes[patch.hole])
+    remark: Text = if offered.fabric.repeat() != hole.fabric.repeat() {
+      "other repeat"
+    } else if offered.center != hole.center {
+      "shifted"
+    } else if offered.is_mirrored {
+      "mirrored"
+    } else {
+      continue
+    }
+
+    expect view.labels.get(letter(index)) is some(center)
+      and view.captions_at(center) == ["{letter(index)} {remark}"]
+    seen.add(remark)
+  }
+
+  expect seen.size == 3
 }

@@ -27,9 +27,12 @@ fn faults_in_year(seed: Int) -> List<Text> {
     for week in 1..=weeks {
       line = plan[week - 1]
       level = line.cut_text("level ").1?.cut(',').0.to_int() else panic("a week has no level")
+      week_seed = line.cut_text("seed ").1?.to_u64() else panic("a week has no seed")
       sheet = io.read_text("{folder}/sheet-{week.zero_pad(2)}.svg")
       key = io.read_text("{folder}/key-{week.zero_pad(2)}.svg")
-      solver.check_pages(sheet, key, level) catch fault { faults.push("{line}: {fault.what}") }
+      solver.check_pages(sheet, key, week_seed, level) catch fault {
+        faults.push("{line}: {fault.what}")
+      }
     }
 
     faults

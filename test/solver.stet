@@ -25,41 +25,103 @@ const grades = [
 const inside_edge = 12.0 - 1e-9
 const outside_edge = 12.0 + 1e-9
 
+const white = 0xffffff
+const red = 0xe01b24
 const advice = ["", ", turn right", ", half turn", ", turn left"]
 
-pub fn check_pages(sheet_text: Str, key_text: Str, level: Int) {
+// The patch that mends a hole, and each quarter turn that makes it fit.
+data Solution { hole: Text, patch: Text, turns: List<Int> }
+
+pub fn check_pages(sheet_text: Str, key_text: Str, seed: u64, level: Int) {
   grade = grades[level - 1]
-  sheet = View(sheet_text)
-  letters = "ABCDEFGHIJKLMNOP".char_list().map(c => "{c}").filter(name => sheet.labels.has(name))
+  (sheet, key) = (View(sheet_text), View(key_text))
+  numbers = List.filled_by(grade.holes, index => "{index + 1}")
+  letters = "ABCDEFGHIJKLMNO".char_list()[..3 * grade.holes].map(letter => "{letter}")
+  labels = sheet.labels.keys().filter(label => label != "Patch the Teddy Bear")
+  ensure(labels == numbers + letters, "the holes and patches are {labels}")
+  check_ink(sheet, numbers, letters)
+
   patch_rims = letters.map(name => rim(sheet, name, inside_edge))
-  ensure(letters.size == 3 * grade.holes, "there are {letters.size} patches")
-  ensure(not sheet.labels.has("{grade.holes + 1}"), "there are too many holes")
-  check_ink(sheet, List.filled_by(grade.holes, index => "{index + 1}"), letters)
+  var solutions = List<Solution>()
+  for hole in numbers {
+    solutions.push(solve(sheet, hole, letters, patch_rims, grade.least))
+  }
 
-  for number in 1..=grade.holes {
-    is_blank = rim(sheet, "{number}", inside_edge).all(color => color == 0xffffff)
-    ensure(is_blank, "hole {number} isn't blank")
-    answers = letters.filter(name => key_text.contains("{number} = {name}"))
-    ensure(answers.size == 1, "the key gives hole {number} the answers {answers}")
+  answers = solutions.map(found => "{found.hole} = {found.patch}").join(", ")
+  ensure(key.captions.any(caption => caption.words == answers), "the key doesn't say {answers}")
+  for found in solutions { check_mend(sheet, key, found) }
+  for name in letters {
+    check_offer(sheet, key, name, solutions.any(found => found.patch == name))
+  }
 
-    hole_rim = rim(sheet, "{number}", outside_edge)
-    for index, name in letters {
-      mismatches = List.filled_by(4, turn => mismatch(hole_rim, patch_rims[index], turn))
-      outcome = "{name} leaves {mismatches} in hole {number}"
-      if name == answers[0] {
-        turn =
-          advice.find_where(words => key_text.contains(">{name}</tspan> hole {number}{words}<"))
-        ensure(turn is some(advised) and mismatches[advised] == 0, "the true patch {outcome}")
-      } else {
-        ensure(mismatches.all(width => width >= grade.least), "the wrong patch {outcome}")
-      }
+  check_footers(sheet, key, seed, level)
+}
+
+// One patch has to match all around the hole, and the others have to miss by `least` at every turn.
+fn solve(sheet: View, hole: Str, letters: [Text], patch_rims: [List<Int>], least: Int) -> Solution {
+  ensure(rim(sheet, hole, inside_edge).all(color => color == white), "hole {hole} isn't blank")
+
+  hole_rim = rim(sheet, hole, outside_edge)
+  var found = List<Solution>()
+  for index, patch in letters {
+    laid = List.filled_by(4, turn => turned(patch_rims[index], turn))
+    turns = [0, 1, 2, 3].filter(turn => laid[turn] == hole_rim)
+    if not turns.is_empty() {
+      found.push(Solution { hole, patch, turns })
+    } else {
+      mismatches = laid.map(patch_rim => mismatch(hole_rim, patch_rim))
+      ensure(mismatches.all(width => width >= least), "{patch} leaves {mismatches} in hole {hole}")
     }
   }
 
-  printed = key_text.cut_text("smallest difference ").1?.cut(' ').0.to_float()
+  ensure(found.size == 1, "{found.size} patches fit hole {hole}")
+  found[0]
+}
+
+// The key has to tag the hole with the patch that fits, say how to turn that, and sew it in.
+fn check_mend(sheet: View, key: View, found: Solution) {
+  Solution { hole, patch, turns } = found
+  center = center_of(sheet, hole)
+  ensure(key.captions_at(center) == [patch], "hole {hole} isn't tagged {patch}")
+
+  remarks = key.captions_at(center_of(sheet, patch))
+  advised = turns.first_where(turn => remarks == ["{patch} hole {hole}{advice[turn]}"])
+  turn = advised else fail Fault { what: "the key says {remarks}, but the turn is one of {turns}" }
+  for reach in [inside_edge, 6.0007] {
+    sewn = ring(sheet, hole, reach).map(spot => key.color_at(spot))
+    ensure(sewn == turned(rim(sheet, patch, reach), turn), "hole {hole} isn't mended with {patch}")
+  }
+}
+
+// The key shows the sheet's patch, with a frame if it's true and a red bar if it isn't. The sheet
+// has neither, and no remark, which would give the answer away.
+fn check_offer(sheet: View, key: View, patch: Str, is_true: Bool) {
+  center = center_of(sheet, patch)
+  is_same = center_of(key, patch) == center
+    and rim(key, patch, inside_edge) == rim(sheet, patch, inside_edge)
+  ensure(is_same, "the key's {patch} isn't the sheet's")
+
+  around = ring(sheet, patch, 13.0)
+  ensure(around.all(spot => key.has_ink_at(spot)) == is_true, "the frame at {patch} is wrong")
+  ensure(around.any(spot => key.color_at(spot) == red) != is_true, "the bar at {patch} is wrong")
+
+  is_unmarked = sheet.captions_at(center) == [patch]
+    and around.all(spot => sheet.color_at(spot) == white and not sheet.has_ink_at(spot))
+  ensure(is_unmarked, "the sheet marks {patch}")
+}
+
+// A teacher makes the key from the seed and the level that the sheet shows.
+fn check_footers(sheet: View, key: View, seed: u64, level: Int) {
+  grade = grades[level - 1]
+  start = "Level {level} of 5 · smallest difference "
+  footer = sheet.captions.first_where(caption => caption.words.starts_with(start))
+    else fail Fault { what: "the sheet doesn't show its level" }
+  ensure(key.captions.has(footer), "the key's footer isn't the sheet's")
+
+  printed = footer.words.trim_prefix(start).strip_suffix(" mm · seed {seed}")?.to_float()
   ensure(
     printed is some(width) and F64(grade.least) <= 10.0 * width < F64(grade.limit),
-    "the smallest difference isn't in the level's range",
+    "the footer is wrong: {footer.words}",
   )
 }
 
@@ -81,7 +143,7 @@ fn check_ink(sheet: View, numbers: [Text], letters: [Text]) {
 // The spots around a labeled square, at every 0.2 mm of each side, clockwise from the top left. The
 // sides are 24 mm long, and `reach` mm from the middle.
 pub fn ring(view: View, label: Str, reach: F64) -> List<Spot> {
-  center = view.labels.get(label) else panic("the page lacks a label")
+  center = center_of(view, label)
   List.filled_by(4 * 120, i => {
     along = F64(i % 120) * 0.2 - 11.9003
     (x, y) = [(along, -reach), (reach, along), (-along, reach), (-reach, -along)][i / 120]
@@ -93,16 +155,25 @@ pub fn rim(view: View, label: Str, reach: F64) -> List<Int> {
   ring(view, label, reach).map(spot => view.color_at(spot))
 }
 
+fn center_of(view: View, label: Str) -> Spot {
+  view.labels.get(label) else panic("the page lacks a label")
+}
+
+// A rim, after a number of quarter turns clockwise.
+fn turned(colors: [Int], turn: Int) -> List<Int> {
+  List.filled_by(480, i => colors[(i - 120 * turn).floor_mod(480)])
+}
+
 fn gray(color: Int) -> Int {
   (299 * (color >> 16) + 587 * ((color >> 8) & 255) + 114 * (color & 255)) / 1000
 }
 
 // The longest stretch of one side, in tenths of a millimeter, where a gray copy shows a mismatch.
-fn mismatch(hole_rim: [Int], patch_rim: [Int], turn: Int) -> Int {
+fn mismatch(hole_rim: [Int], patch_rim: [Int]) -> Int {
   var longest = 0, run = 0
   for i, color in hole_rim {
     if i % 120 == 0 { run = 0 }
-    contrast = (gray(color) - gray(patch_rim[(i - 120 * turn).floor_mod(480)])).abs()
+    contrast = (gray(color) - gray(patch_rim[i])).abs()
     run = if contrast >= 60 { run + 2 } else { 0 }
     longest = max(longest, run)
   }

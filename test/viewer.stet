@@ -21,7 +21,8 @@ pub type View {
 // around it, so the viewer may see ink where there's none, but doesn't miss any.
 type Paint = fill(color: Int) | line(width: F64) | box
 
-type Layer { paint: Paint, area: Area, clip: Area? }
+type Layer { paint: Paint, area: Area, clip: Area?, bounds: Bounds }
+type Bounds { left: F64, top: F64, right: F64, bottom: F64 }
 type Area { matrix: Matrix, shapes: List<Shape> }
 type Shape = polygon(List<Spot>) | circle(Spot, F64)
 type Group { matrix: Matrix = [1.0, 0.0, 0.0, 1.0, 0.0, 0.0], clip: Area? = none }
@@ -75,7 +76,34 @@ pub fn View.new(svg: Str) -> View {
 fn Group.origin(self) -> Spot { Spot { x: @matrix[4], y: @matrix[5] } }
 
 fn View.add(edit self, group: Group, paint: Paint, take shapes: List<Shape>) {
-  @layers.push(Layer { paint, area: Area { matrix: group.matrix, shapes }, clip: group.clip })
+  area = Area { matrix: group.matrix, shapes }
+  overhang = if paint is :line(width) { width } else { 0.0 }
+  bounds = group.clip?.bounds(0.0) else area.bounds(overhang)
+  @layers.push(Layer { paint, area, clip: group.clip, bounds })
+}
+
+// A box on the paper that holds the shapes, and `overhang` around them. It only saves time.
+fn Area.bounds(self, overhang: F64) -> Bounds {
+  [a, b, c, d, e, f] = @matrix
+  far = F64.infinity()
+  var bounds = Bounds { left: far, top: far, right: -far, bottom: -far }
+  for shape in @shapes {
+    (spots, radius) = match shape {
+      :circle(center, radius) => (List.filled(1, center), radius)
+      :polygon(corners) => (copy corners, 0.0)
+    }
+
+    reach = (radius + overhang) * (a.abs() + b.abs() + c.abs() + d.abs())
+    for spot in spots {
+      (x, y) = (a * spot.x + c * spot.y + e, b * spot.x + d * spot.y + f)
+      bounds.left = min(bounds.left, x - reach)
+      bounds.top = min(bounds.top, y - reach)
+      bounds.right = max(bounds.right, x + reach)
+      bounds.bottom = max(bounds.bottom, y + reach)
+    }
+  }
+
+  bounds
 }
 
 fn View.add_path(edit self, group: Group, tag: Str) {
@@ -157,7 +185,8 @@ pub fn View.captions_at(self, center: Spot) -> List<Text> {
 }
 
 fn Layer.covers(self, spot: Spot) -> Bool {
-  (@clip?.contains(spot) else true) and match @paint {
+  is_near = @bounds.left <= spot.x <= @bounds.right and @bounds.top <= spot.y <= @bounds.bottom
+  is_near and (@clip?.contains(spot) else true) and match @paint {
     :fill(_) | :box => @area.contains(spot)
     :line(width) => @area.has_outline_at(spot, width / 2.0)
   }
