@@ -16,7 +16,8 @@ test "each hole is offered its true patch and two near misses, which are what th
 
   for index, hole in made.holes {
     expect edge.is_fair(hole.missing())
-    expect made.patches.count(patch => patch.hole == index) == 3
+    offered = made.patches.filter(patch => patch.hole == index)
+    expect offered.size == 3 and is_good_pair(offered)
     for at, patch in made.patches {
       if patch.hole != index { continue }
       expect (patch.flaw is none) == (at == made.answer(index).patch)
@@ -24,6 +25,50 @@ test "each hole is offered its true patch and two near misses, which are what th
       expect patch.flaw is none or suits_level(hole.missing(), patch.swatch, level)
     }
   }
+}
+
+// Whether there are two wrong patches, with different flaws, that a child can tell apart.
+fn is_good_pair(offered: [Patch]) -> Bool {
+  [a, b] = offered.filter(patch => patch.flaw is not none) else return false
+  a.flaw != b.flaw and max(difference(a.swatch, b.swatch), difference(b.swatch, a.swatch)) >= 2 * mm
+}
+
+test "a hole isn't offered two wrong patches that look alike" {
+  set_time_limit(120s)
+
+  // In broad stripes, a small shift and a small change of repeat often come to much the same.
+  fabric = Fabric { motif: :awning, colorway: :sky, grain: :upright, thread: 800 }
+  hole = Hole { piece: 0, fabric, center: Point { x: 5 * mm, y: 0 } }
+  var rng = random.new(1), offers = 0
+  for _ in 0..40 {
+    if patches_for(hole, 0, [:shifted, :rewoven], 5, edit rng) is some(offered) {
+      expect is_good_pair(offered)
+      offers += 1
+    }
+  }
+
+  expect offers > 0
+}
+
+test "a hole's answer may be any of the letters" {
+  set_time_limit(120s)
+  expect Set.of(List.filled_by(16, seed => make_puzzle(u64(seed), 1).answer(0).patch)).size == 6
+}
+
+test "from level 3, true patches and wrong ones are both offered every way round" {
+  set_time_limit(120s)
+  patches = List.filled_by(4, seed => make_puzzle(u64(seed), 3).patches).join([])
+  expect Set.of(patches.map(patch => (patch.flaw is none, patch.swatch.turn))).size == 8
+}
+
+test "holes go in pieces of different colors, and in every pattern before any gets two" (
+  seed: u64,
+  level: Level,
+) {
+  var rng = random.new(seed)
+  panels = choose_panels(sewing.sew_bear(edit rng), hole_count(level), edit rng)
+  expect Set.of(panels.map(panel => panel.fabric.colorway)).size == hole_count(level)
+  expect Set.of(panels.map(panel => panel.fabric.motif.pattern)).size == min(hole_count(level), 3)
 }
 
 test "a seed gives a different bear at each level" {
