@@ -65,7 +65,7 @@ spec fn has_one_answer(missing: Swatch, patches: [Patch], width: Int) -> Bool {
 }
 
 // However the patch is turned, it leaves a break at least this wide.
-spec fn always_breaks(missing: Swatch, patch: Swatch, width: Int) -> Bool {
+pub spec fn always_breaks(missing: Swatch, patch: Swatch, width: Int) -> Bool {
   every turn in 0..4 { breaks(missing, patch.turned(turn), width) }
 }
 
@@ -75,7 +75,7 @@ spec fn breaks(missing: Swatch, patch: Swatch, width: Int) -> Bool {
   }
 }
 
-spec fn is_near_miss(missing: Swatch, patch: Swatch, level: Level) -> Bool {
+pub spec fn is_near_miss(missing: Swatch, patch: Swatch, level: Level) -> Bool {
   always_breaks(missing, patch, min_break(level))
     and not always_breaks(missing, patch, break_limit(level))
 }
@@ -234,4 +234,11 @@ proof fn wide_breaks_are_visible(missing: Swatch, patch: Swatch, width: Int) {
     // A break's first probe is on the edge, which is part of the square.
     edge.a_break_ends_the_pattern(missing, laid, stretch)
   }
+}
+
+pub proof fn no_near_miss_of_itself(missing: Swatch, level: Level) {
+  claim not is_near_miss(missing, missing, level)
+
+  wide_breaks_are_visible(missing, missing, min_break(level))
+  prove missing.turned(0).continues(missing)
 }
