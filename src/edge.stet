@@ -19,7 +19,14 @@ type Depth = Int where -visible_depth <= it <= visible_depth
 // Part of a side, including both of its ends. Side 0 is the top, and the others follow clockwise.
 pub data Stretch { side: Turn, from: Along, to: Along } where from <= to
 
-pub fn Stretch.width(self) -> Int { (@to - @from) * step }
+pub fn Stretch.width(self) -> Int {
+  // This is the distance between its two ends on the paper.
+  spec start = probe(@side, @from, 0)
+  spec end = probe(@side, @to, 0)
+  claim result == (end.x - start.x).abs() + (end.y - start.y).abs()
+
+  (@to - @from) * step
+}
 
 // The stretch's two ends, a millimeter outside the edge.
 pub fn Stretch.ends_outside(self) -> [Point; 2] {
@@ -27,6 +34,14 @@ pub fn Stretch.ends_outside(self) -> [Point; 2] {
 }
 
 fn probe(side: Turn, along: Along, depth: Depth) -> Point {
+  // Every claim about a break rests on this: the probes are 0.25 mm apart, around a 24 mm square.
+  claim result == match side {
+    0 => Point { x: -12_000 + 250 * along, y: -12_000 + 250 * depth }
+    1 => Point { x: 12_000 - 250 * depth, y: -12_000 + 250 * along }
+    2 => Point { x: 12_000 - 250 * along, y: 12_000 - 250 * depth }
+    3 => Point { x: -12_000 + 250 * depth, y: 12_000 - 250 * along }
+  }
+
   Point { x: along * step - half_side, y: depth * step - half_side }.turned(side)
 }
 
@@ -94,12 +109,38 @@ pub fn widest_break(missing: Swatch, patch: Swatch) -> Stretch? {
 // A hole is fair if the pattern crosses at least two of its sides, so that there's something to
 // continue, and no stripe or dot ends right along its edge, where the true patch would look wrong.
 pub fn is_fair(missing: Swatch) -> Bool {
+  claim if result {
+    [0, 1, 2, 3].count(side => changes_shade(missing, side)) >= 2
+  }
+
+  claim every stretch: Stretch {
+    if result and is_grazed(missing, stretch) { stretch.width() <= 4 * mm }
+  }
+
   crossed_sides = [0, 1, 2, 3].count(side => is_crossed(missing, side))
   grazed = widest_stretch((side, along) => not is_steady(missing, side, along))
   crossed_sides >= 2 and (grazed?.width() else 0) <= 4 * mm
 }
 
+spec fn changes_shade(missing: Swatch, side: Turn) -> Bool {
+  any along in 0..=steps_per_side {
+    missing.dye_at(probe(side, along, 0)).shade != missing.dye_at(probe(side, 0, 0)).shade
+  }
+}
+
+// All along the stretch, the shade changes within 1 mm of the edge.
+spec fn is_grazed(missing: Swatch, stretch: Stretch) -> Bool {
+  every along in stretch.from..=stretch.to {
+    any depth in -4..=4 {
+      missing.dye_at(probe(stretch.side, along, depth)).shade
+        != missing.dye_at(probe(stretch.side, along, 0)).shade
+    }
+  }
+}
+
 fn is_crossed(missing: Swatch, side: Turn) -> Bool {
+  claim result == changes_shade(missing, side)
+
   shades = List.filled_by(steps_per_side + 1, along => missing.dye_at(probe(side, along, 0)).shade)
   shades.any(shade => shade != shades[0])
 }

@@ -20,6 +20,17 @@ pub fn break_limit(level: Level) -> Int {
   if level == 1 { 25 * mm } else { min_break(level - 1) }
 }
 
+// The puzzles' claims take their limits from the two functions above, so this ties those to the
+// ranges in README.md. A hole's side is 24 mm, so level 1 has no upper limit.
+pub proof fn ranges_are_as_documented(level: Level) {
+  claim min_break(level) == 1000 * (7 - level)
+  claim if level == 1 {
+    break_limit(level) > 24_000
+  } else {
+    break_limit(level) == 1000 * (8 - level)
+  }
+}
+
 pub proof fn levels_get_harder(easier: Level, harder: Level) {
   claim if easier < harder { break_limit(harder) <= min_break(easier) }
 }

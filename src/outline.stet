@@ -7,6 +7,10 @@ const oval_corners = 96
 
 // The corners run clockwise, so the inside is to the right of every edge.
 pub type Outline { pub readonly corners: List<Point>, edges: List<Edge> }
+  // The rules go by the edges, and the page by the corners.
+  claim @edges.size == @corners.size and every i in 0..@edges.size {
+    @edges[i] == Edge { from: @corners[i], to: @corners[(i + 1) % @corners.size] }
+  }
 
 type Edge { from: Point, to: Point }
 

@@ -171,9 +171,79 @@ fn break_width(missing: Swatch, patch: Swatch) -> Int {
 pub fn Puzzle.smallest_difference(self) -> Int {
   require not @holes.is_empty()
 
+  claim min_break(@level) <= result < break_limit(@level)
+  claim any hole in @holes {
+    any patch in @patches { difference(hole.missing(), patch.swatch) == result }
+  }
+
+  claim every hole in @holes {
+    every patch in @patches {
+      patch.swatch.turn_to_mend(hole.missing()) is not none
+        or difference(hole.missing(), patch.swatch) >= result
+    }
+  }
+
   differences =
     @holes.flat_map(hole => @patches.map(patch => difference(hole.missing(), patch.swatch)))
+  prove every hole in @holes {
+    every patch in @patches { differences.has(difference(hole.missing(), patch.swatch)) }
+  }
+
+  prove every width in differences {
+    any hole in @holes {
+      any patch in @patches { difference(hole.missing(), patch.swatch) == width }
+    }
+  }
+
+  prove every hole in @holes { are_graded(hole.missing(), @patches, @level) } by {
+    valid_patches_are_graded(hole.missing(), @patches, @level)
+  }
+
   differences.filter(width => width > 0).min() else panic("every hole has a near miss")
+}
+
+// Only the true patch has no difference, and no other's is too small for the level.
+spec fn are_graded(missing: Swatch, patches: [Patch], level: Level) -> Bool {
+  every patch in patches {
+    width = difference(missing, patch.swatch)
+    if patch.swatch.turn_to_mend(missing) is none { width >= min_break(level) } else { width <= 0 }
+  }
+}
+
+proof fn valid_patches_are_graded(missing: Swatch, patches: [Patch], level: Level) {
+  require has_one_answer(missing, patches, min_break(level))
+  claim are_graded(missing, patches, level)
+
+  prove every patch in patches {
+    if patch.swatch.turn_to_mend(missing) is not none { difference(missing, patch.swatch) <= 0 }
+  } by {
+    a_true_patch_has_no_difference(missing, patch.swatch)
+  }
+}
+
+proof fn a_true_patch_has_no_difference(missing: Swatch, patch: Swatch) {
+  claim if patch.turn_to_mend(missing) is not none { difference(missing, patch) <= 0 }
+
+  if patch.turn_to_mend(missing) is some(turn) {
+    prove not breaks(missing, patch.turned(turn), 1)
+    prove not always_breaks(missing, patch, 1)
+  }
+}
+
+// Every hole has a wrong patch that's closer than any wrong patch of any sheet of a lower level.
+pub proof fn is_harder_than_any_lower_level(harder: Puzzle, easier: Puzzle) {
+  require easier.level < harder.level
+  claim every hole in harder.holes {
+    any near in harder.patches {
+      gap = difference(hole.missing(), near.swatch)
+      gap > 0 and every easy_hole in easier.holes {
+        every patch in easier.patches {
+          patch.swatch.turn_to_mend(easy_hole.missing()) is not none
+            or gap < difference(easy_hole.missing(), patch.swatch)
+        }
+      }
+    }
+  }
 }
 
 // The index of a hole's true patch, and how to turn that from the way it's offered.
