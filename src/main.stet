@@ -40,6 +40,9 @@ fn main() -> u8 {
 }
 
 fn run(command: Command) {
+  // So nothing in a teacher's folder is removed or renamed.
+  claim never uses files except [io.save, io.save_or_print, io.make_folders]
+
   match command {
     :sheet(options) => write_page(options, sheet.picture)
     :key(options) => write_page(options, key.picture)

@@ -1,5 +1,5 @@
 // These tests run the real main on a simulated machine.
-import server/scenarios { CommandResult, read_file, run_command }
+import server/scenarios { CommandResult, read_file, run_command, write_file }
 
 fn with_tool(scene: fn()) { scenarios.run(main, autostart: false, scene) }
 
@@ -66,5 +66,30 @@ test "each page of a year can be made again from its seed and level" with scenar
       expect read_file("bears/{page}-01.svg") == run_command("{page} -s {first} -l 1").stdout
       expect read_file("bears/{page}-02.svg") == run_command("{page} -s {second} -l 5").stdout
     }
+  })
+}
+
+test "saving replaces a page of the same name, and leaves other files alone" with scenarios {
+  with_tool(() => {
+    for name in ["sheet-01.svg", "key-01.svg", "sheet-02.svg", "notes.txt", "bear.svg"] {
+      write_file("bears/{name}", "old")
+    }
+
+    expect run_command("year bears --seed 7 --weeks 1").exit_code == 0
+    expect run_command("key --seed 7 --out bears/bear.svg") == CommandResult {}
+    for name in ["sheet-01.svg", "key-01.svg", "bear.svg"] {
+      expect read_file("bears/{name}") is some(page) and page.starts_with("<svg ")
+    }
+
+    for name in ["sheet-02.svg", "notes.txt"] { expect read_file("bears/{name}") == "old" }
+  })
+}
+
+test "a year stops at a page that can't be saved, and doesn't list that week" with scenarios {
+  page = each("sheet", "key")
+  with_tool(() => {
+    write_file("bears/{page}-01.svg/in-the-way", "")
+    expect run_command("year bears --seed 7 --weeks 2")
+      == CommandResult { exit_code: 1, stderr: "teddy: \"bears/{page}-01.svg\": it's a folder\n" }
   })
 }
