@@ -30,8 +30,11 @@ test "trying every patch of a printed sheet every way round finds the key's answ
   check_pages(sheet.picture(made, seed), picture(made, seed), seed, level)
 }
 
-test "a true patch matches exactly where two slanting borders cross its edge side by side" {
-  (seed, level) = each((u64(271), 1), (u64(255), 4))
+// In the first two, a pair of borders crosses a hole's edge 0.2 mm apart. In the third, one lay
+// exactly on a sample.
+test "slanting borders don't mislead the solver" {
+  set_time_limit(120s)
+  (seed, level) = each((u64(271), 1), (u64(255), 4), (u64(5_074_616), 2))
   made = make_puzzle(seed, level)
   check_pages(sheet.picture(made, seed), picture(made, seed), seed, level)
 }

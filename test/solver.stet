@@ -87,7 +87,10 @@ fn check_mend(sheet: View, key: View, found: Solution) {
   remarks = key.captions_at(center_of(sheet, patch))
   advised = turns.first_where(turn => remarks == ["{patch} hole {hole}{advice[turn]}"])
   turn = advised else fail Fault { what: "the key says {remarks}, but the turn is one of {turns}" }
-  for reach in [inside_edge, 6.0007] {
+
+  // Neither coordinate of a sample may be a whole micrometer, nor their sum or difference, or it
+  // could lie exactly on a stripe's border, where rounding picks the color.
+  for reach in [inside_edge, 6.0001] {
     sewn = ring(sheet, hole, reach).map(spot => key.color_at(spot))
     ensure(sewn == turned(rim(sheet, patch, reach), turn), "hole {hole} isn't mended with {patch}")
   }
