@@ -65,6 +65,7 @@ fn clashes(missing: Swatch, patch: Swatch, side: Turn, along: Along) -> Bool {
 
   shade = missing.dye_at(probe(side, along, 0)).shade
   for depth in 0..visible_depth + 1 {
+    // The patch hasn't shown the shade so far.
     invariant every done in 0..depth { patch.dye_at(probe(side, along, done)).shade != shade }
 
     if patch.dye_at(probe(side, along, depth)).shade == shade { return false }
@@ -178,6 +179,8 @@ fn widest_on_side(side: Turn, holds_at: pure fn(Turn, Along) -> Bool) -> Stretch
   for to in 0..steps_per_side + 1 {
     invariant 0 <= from <= to and (from == 0 or not holds_at(side, from - 1))
     invariant every along in from..to { holds_at(side, along) }
+
+    // `widest` is such a stretch, and none that ended earlier is wider.
     invariant if widest is some(found) {
       found.side == side and every along in found.from..=found.to { holds_at(side, along) }
     }

@@ -159,9 +159,7 @@ fn patches_for(
 
   missing = hole.missing()
   var patches: List<Patch> = [Patch { swatch: missing, hole: index, flaw: none }]
-  for done, flaw in flaws {
-    invariant patches.size == done + 1 and patches[0].flaw is none
-    invariant every i in 0..done { patches[i + 1].flaw == flaws[i] }
+  for flaw in flaws {
     invariant if can_pair(flaws, hole.fabric) {
       every patch in patches { belongs_to(patch, hole, index, level) }
     }

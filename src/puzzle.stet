@@ -224,10 +224,7 @@ proof fn valid_patches_are_graded(missing: Swatch, patches: [Patch], level: Leve
 proof fn a_true_patch_has_no_difference(missing: Swatch, patch: Swatch) {
   claim if patch.turn_to_mend(missing) is not none { difference(missing, patch) <= 0 }
 
-  if patch.turn_to_mend(missing) is some(turn) {
-    prove not breaks(missing, patch.turned(turn), 1)
-    prove not always_breaks(missing, patch, 1)
-  }
+  if patch.turn_to_mend(missing) is some(turn) { prove not breaks(missing, patch.turned(turn), 1) }
 }
 
 // Every hole has a wrong patch that's closer than any wrong patch of any sheet of a lower level.
@@ -310,5 +307,4 @@ pub proof fn no_near_miss_of_itself(missing: Swatch, level: Level) {
   claim not is_near_miss(missing, missing, level)
 
   wide_breaks_are_visible(missing, missing, min_break(level))
-  prove missing.turned(0).continues(missing)
 }
