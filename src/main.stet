@@ -34,15 +34,15 @@ PageOptions is cli.Cli {
 YearOptions is cli.Cli { seed as "-s --seed", weeks as "-w --weeks" }
 
 fn main() -> u8 {
+  // So nothing in a teacher's folder is removed or renamed.
+  claim never uses files except [io.save, io.save_or_print, io.make_folders]
+
   command = cli.read<Command>("teddy") catch e { return cli.report(e) }
   run(command) catch e { return io.report(1, "teddy: {e}") }
   0
 }
 
 fn run(command: Command) {
-  // So nothing in a teacher's folder is removed or renamed.
-  claim never uses files except [io.save, io.save_or_print, io.make_folders]
-
   match command {
     :sheet(options) => write_page(options, sheet.picture)
     :key(options) => write_page(options, key.picture)
