@@ -10,7 +10,7 @@
 3. No hole crosses a seam, and no two holes touch.
 4. Every hole has a wrong patch with a smaller difference than any on a sheet of a lower level.
 5. The key shows the sheet's own bear, mended with the patches that it names.
-6. The same seed and level always give the same sheet.
+6. The same seed and level always give the same sheet, in later releases too, so that a new key matches an old sheet.
 
 ## Other rules
 - Every bear has stripes, checks and spots. Each hole is in a different piece, of a different color, and every pattern gets a hole before any gets a second.

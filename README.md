@@ -30,9 +30,30 @@ A wrong patch's *difference* is the widest break in the pattern that it leaves a
 - Each hole has a wrong patch whose difference is within the level's range, and so too small for any lower level.
 - Each hole, with 2.5 mm around it, lies in one piece of fabric with nothing sewn over it, and no two holes touch.
 
-**Also proved:** any two different shades are at least 60 of 255 apart when they're copied in gray. A year starts at level 1 and never gets easier, and it ends at level 5 if it has more than one week.
+**Proved of every puzzle that the search returns** (src/offer.stet):
+- It has the numbers of holes and patches above, and on levels 1 and 2 no patch is turned.
+- Each hole has its true patch and two wrong ones of its own color, and both of their differences are in the level's range. The two have different flaws, and one leaves a break of 2 mm against the other, however it's turned.
+- Each wrong patch has the flaw that's recorded for it. Stripes are never mirrored, and from level 3 a sheet has all three flaws.
+- The pattern crosses at least two sides of each hole, and no stripe or dot ends within 1 mm of its edge for more than 4 mm.
+
+**Also proved:**
+- Every hole has a wrong patch with a smaller difference than any wrong patch of any puzzle of a lower level.
+- The smallest difference that's worked out for a page is that of its closest wrong patch, and is in the level's range.
+- Any two different shades are at least 60 of 255 apart when they're copied in gray.
+- A year starts at level 1 and never gets easier, and it ends at level 5 if it has more than one week.
+- All that the program does with files is to save them and to make folders, so it never removes one.
+
+**Where the proofs stop.** They're about the puzzle, and not the SVG that's drawn from it. They take a fabric's colors from `Swatch.dye_at`, and they say nothing about a break between the points where it's measured.
 
 **Only tested:**
-- That the pages show the puzzle that was checked, and that the key's letters, turns and remarks are right. The tests read the SVG back, and solve it by trying every patch in every hole.
-- That the search finds a puzzle, with the numbers of holes and patches above, and with both of a hole's wrong patches in the level's range.
-- That the same seed and level give the same page.
+- That the pages show the puzzle. test/solver.stet reads both pages back, tries every patch in every hole, and compares what it finds with the key's answers, tags, turns and frames. It also checks that no line or lettering covers the millimeter on each side of an edge. The gate does this for over 200 sheets, with a small viewer of our own and not a printer.
+- That the key names each flaw rightly and puts its red bar on a break, on one sheet each.
+- That the search finds a puzzle, that the patches are shuffled and from level 3 turned, and that the holes differ in color and take in every pattern.
+- That a seed and a level still give the sheet that they always did. The checksums of 61 sheets are pinned, in src/sheet.tests and test/run.sh.
+- That saving replaces only the pages that it names.
+
+To solve more sheets than the gate does, such as 80 years of them, which takes a few minutes:
+
+    stet build
+    stet build test/many_sheets.stet -o tmp/many_sheets
+    PROGRAM=tmp/main tmp/many_sheets 80
