@@ -199,6 +199,11 @@ pub fn Puzzle.smallest_difference(self) -> Int {
     valid_patches_are_graded(hole.missing(), @patches, @level)
   }
 
+  // The first hole has a near miss, which is why the smallest is below the level's limit.
+  prove any patch in @patches {
+    0 < difference(@holes[0].missing(), patch.swatch) < break_limit(@level)
+  }
+
   differences.filter(width => width > 0).min() else panic("every hole has a near miss")
 }
 
