@@ -204,7 +204,15 @@ pub fn Puzzle.smallest_difference(self) -> Int {
     0 < difference(@holes[0].missing(), patch.swatch) < break_limit(@level)
   }
 
-  differences.filter(width => width > 0).min() else panic("every hole has a near miss")
+  least_above_zero(differences) else panic("every hole has a near miss")
+}
+
+fn least_above_zero(widths: [Int]) -> Int? {
+  claim if result is some(least) {
+    least > 0 and widths.has(least) and every width in widths { width <= 0 or least <= width }
+  }
+
+  widths.filter(width => width > 0).min()
 }
 
 // Only the true patch has no difference, and no other's is too small for the level.
