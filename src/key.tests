@@ -88,6 +88,18 @@ test "a red bar lies where its patch disagrees, when that's turned to fit best" 
   }
 }
 
+// Turned left, A disagrees with 12 mm of hole 2's edge, and any other way with over twice that.
+test "a red bar isn't where the pattern continues, once its patch is turned the obvious way" {
+  set_time_limit(120s)
+  made = make_puzzle(29, 4)
+  (sheet_view, key_view) = (View(sheet.picture(made, 29)), View(picture(made, 29)))
+  (hole_rim, patch_rim) = (rim(sheet_view, "2", 12.001), rim(key_view, "A", 11.999))
+
+  // The bar overhangs each end of the break by half a millimeter.
+  bar_start = rim(key_view, "A", 13.0).find(0xe01b24) else panic("there's no bar")
+  for i in bar_start + 3..bar_start + 10 { expect patch_rim[i] != hole_rim[(i + 3 * 120) % 480] }
+}
+
 test "the key says what was done to each wrong patch" {
   set_time_limit(120s)
   made = make_puzzle(14, 3)
