@@ -50,8 +50,11 @@ pub fn check_pages(sheet_text: Str, key_text: Str, seed: u64, level: Int) {
   answers = solutions.map(found => "{found.hole} = {found.patch}").join(", ")
   ensure(key.captions.any(caption => caption.words == answers), "the key doesn't say {answers}")
   for found in solutions { check_mend(sheet, key, found) }
+  mends = numbers.map(hole => first_millimeter(key, center_of(sheet, hole)))
   for name in letters {
-    check_offer(sheet, key, name, solutions.any(found => found.patch == name))
+    is_true = solutions.any(found => found.patch == name)
+    check_offer(sheet, key, name, is_true)
+    if not is_true { check_bar(key, name, mends) }
   }
 
   check_footers(sheet, key, seed, level)
@@ -113,6 +116,50 @@ fn check_offer(sheet: View, key: View, patch: Str, is_true: Bool) {
   ensure(is_unmarked, "the sheet marks {patch}")
 }
 
+// A teacher turns a wrong patch until it looks most like the mend of its own color. Then it has to
+// be wrong all along its red bar.
+fn check_bar(key: View, patch: Str, mends: [Band]) {
+  band = first_millimeter(key, center_of(key, patch))
+  mend = mends.first_where(other => other[0].any(color => band[0].has(color)))
+    else fail Fault { what: "{patch} has no hole's color" }
+
+  // The bar overhangs each end of the break by half a millimeter, which is up to three spots.
+  colors = rim(key, patch, 13.0)
+  marked = List.filled_by(colors.size, i => i).filter(i => colors[i] == red)
+  ensure(marked.size >= 12, "the bar at {patch} is too short")
+  bar = marked[3..marked.size - 3]
+
+  // The program samples other spots, so turns that are within 3 mm of each other count as a tie.
+  misfits = List.filled_by(4, turn => misfit(mend, band, turn))
+  best_turns = [0, 1, 2, 3].filter(turn => misfits.all(other => misfits[turn] <= other + 30))
+  ensure(
+    best_turns.any(turn => bar.all(i => band[2][i] != mend[2][(i + 120 * turn) % 480])),
+    "{patch} fits at its bar when it's turned best, and the turns miss by {misfits}",
+  )
+}
+
+// A square's rims, at each quarter of its first millimeter from the edge inward.
+type Band = List<List<Int>>
+
+fn first_millimeter(view: View, center: Spot) -> Band {
+  [inside_edge, 11.7501, 11.5001, 11.2501, 11.0001].map(reach => {
+    ring_around(center, reach).map(spot => view.color_at(spot))
+  })
+}
+
+// How much of the edge a turned patch gets wrong, in tenths of a millimeter, averaged over the
+// rims.
+fn misfit(mend: Band, patch: Band, turn: Int) -> Int {
+  var wrong = 0
+  for depth, colors in patch {
+    for i, color in turned(colors, turn) {
+      if color != mend[depth][i] { wrong += 2 }
+    }
+  }
+
+  wrong / patch.size
+}
+
 // A teacher makes the key from the seed and the level that the sheet shows.
 fn check_footers(sheet: View, key: View, seed: u64, level: Int) {
   grade = grades[level - 1]
@@ -146,7 +193,10 @@ fn check_ink(sheet: View, numbers: [Text], letters: [Text]) {
 // The spots around a labeled square, at every 0.2 mm of each side, clockwise from the top left. The
 // sides are 24 mm long, and `reach` mm from the middle.
 pub fn ring(view: View, label: Str, reach: F64) -> List<Spot> {
-  center = center_of(view, label)
+  ring_around(center_of(view, label), reach)
+}
+
+fn ring_around(center: Spot, reach: F64) -> List<Spot> {
   List.filled_by(4 * 120, i => {
     along = F64(i % 120) * 0.2 - 11.9003
     (x, y) = [(along, -reach), (reach, along), (-along, reach), (-reach, -along)][i / 120]
