@@ -107,6 +107,22 @@ pub fn widest_break(missing: Swatch, patch: Swatch) -> Stretch? {
   widest_stretch((side, along) => clashes(missing, patch, side, along))
 }
 
+// How badly the patch fits as a whole: the number of probes in its first millimeter, all the way
+// round, that have the wrong shade.
+pub fn misfit(missing: Swatch, patch: Swatch) -> Int {
+  var wrong = 0
+  for side in 0..4 {
+    for along in 0..steps_per_side {
+      for depth in 0..=visible_depth {
+        point = probe(side, along, depth)
+        if patch.dye_at(point).shade != missing.dye_at(point).shade { wrong += 1 }
+      }
+    }
+  }
+
+  wrong
+}
+
 // A hole is fair if the pattern crosses at least two of its sides, so that there's something to
 // continue, and no stripe or dot ends right along its edge, where the true patch would look wrong.
 pub fn is_fair(missing: Swatch) -> Bool {

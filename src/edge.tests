@@ -47,6 +47,15 @@ test "mirrored stripes fit again once they're turned" {
   expect widest_break(missing, mirrored.turned(turn)) is none
 }
 
+test "a misfit counts every wrong probe, however narrow the breaks" {
+  missing = cut(:awning, 6 * mm)
+  expect misfit(missing, missing) == 0
+  expect misfit(missing, cut(:awning, 18 * mm)) == 4 * 96 * 5
+
+  // Two borders move by a millimeter, on two sides.
+  expect misfit(missing, cut(:awning, 7 * mm)) == 2 * 2 * 4 * 5
+}
+
 test "a hole isn't fair if a stripe ends along its edge, or no pattern crosses it" {
   expect is_fair(cut(:awning, 6 * mm))
   expect not is_fair(cut(:awning, each(-500, 0, 500)))

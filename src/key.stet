@@ -1,7 +1,7 @@
 // The teacher's page: the mended bear, and what's right or wrong with each patch.
 import markup
 import ./draw
-import ./edge { widest_break }
+import ./edge { misfit, widest_break }
 import ./geometry { Point, Rect, Turn, at, mm, origin, undo }
 import ./page { Page, letter }
 import ./puzzle { Flaw, Patch, Puzzle }
@@ -49,14 +49,15 @@ fn marked_patch(made: Puzzle, index: Size) -> Html {
   ])
 }
 
+// The key doesn't say how to turn a wrong patch, so the bar is for the turn that a teacher would
+// pick by eye. The turn that grades the patch may have many narrow breaks, and look far worse.
 fn break_bar(made: Puzzle, patch: Patch) -> Html {
   missing = made.holes[patch.hole].missing()
-  breaks = List.filled_by(4, turn => {
-    widest_break(missing, patch.swatch.turned(turn)) else panic("a wrong patch always breaks")
-  })
-
-  best_turn = breaks.find_min_by(stretch => stretch.width()) else panic("there are four turns")
-  line = Rect.enclosing(breaks[best_turn].ends_outside().map(end => end.turned(undo(best_turn))))
+  best_turn = [0, 1, 2, 3].min_by(turn => misfit(missing, patch.swatch.turned(turn)))
+    else panic("there are four turns")
+  widest =
+    widest_break(missing, patch.swatch.turned(best_turn)) else panic("a wrong patch always breaks")
+  line = Rect.enclosing(widest.ends_outside().map(end => end.turned(undo(best_turn))))
   svg.filled(svg.rectangle(line.grown(500)), 0xe01b24)
 }
 

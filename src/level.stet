@@ -1,5 +1,5 @@
 // A sheet is graded by the widest break that a wrong patch leaves along a hole's edge, when it's
-// turned to fit as well as it can.
+// turned to make that as narrow as it can be.
 import ./geometry { mm }
 
 pub type Level = Int where 1 <= it <= hardest

@@ -147,7 +147,7 @@ pub fn suits_level(missing: Swatch, patch: Swatch, level: Level) -> Bool {
   is_near
 }
 
-// How wide a break the patch leaves when it's turned to fit best, or 0 if it leaves none.
+// How wide a break the patch leaves however it's turned, or 0 if some turn leaves none.
 pub fn difference(missing: Swatch, patch: Swatch) -> Int {
   claim every width: Int {
     if width > 0 { always_breaks(missing, patch, width) == (result >= width) }
