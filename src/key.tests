@@ -67,25 +67,12 @@ test "the key's bear is the sheet's, with each hole in one fabric and mended" {
   }
 }
 
+// In the second, a stripe ends exactly on patch B's edge, and two of B's turns nearly tie.
 test "a red bar lies where its patch disagrees, when that's turned to fit best" {
   set_time_limit(120s)
-  made = make_puzzle(14, 5)
-  (sheet_view, key_view) = (View(sheet.picture(made, 14)), View(picture(made, 14)))
-  for index, patch in made.patches {
-    if patch.flaw is none { continue }
-    missing = made.holes[patch.hole].missing()
-    widths =
-      List.filled_by(4, turn => widest_break(missing, patch.swatch.turned(turn))?.width() else 0)
-    best_turn = widths.find_min_by(width => width) else panic("there are four turns")
-    hole_rim = rim(sheet_view, "{patch.hole + 1}", 12.001)
-    patch_rim = rim(key_view, letter(index), 11.999)
-
-    // The bar overhangs each end of the break by half a millimeter.
-    bar_start = rim(key_view, letter(index), 13.0).find(0xe01b24) else panic("there's no bar")
-    for i in bar_start + 3..bar_start + 10 {
-      expect patch_rim[i] != hole_rim[(i + 120 * best_turn) % 480]
-    }
-  }
+  seed = u64(each(14, 3_849_049))
+  made = make_puzzle(seed, 5)
+  check_pages(sheet.picture(made, seed), picture(made, seed), seed, 5)
 }
 
 // Turned left, A disagrees with 12 mm of hole 2's edge, and any other way with over twice that.

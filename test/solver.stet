@@ -129,9 +129,10 @@ fn check_bar(key: View, patch: Str, mends: [Band]) {
   ensure(marked.size >= 12, "the bar at {patch} is too short")
   bar = marked[3..marked.size - 3]
 
-  // The program samples other spots, so turns that are within 3 mm of each other count as a tie.
+  // A stripe's border may lie exactly on one of the five rims, and so move a count by a fifth of a
+  // side. So turns that are within 5 mm of each other count as a tie.
   misfits = List.filled_by(4, turn => misfit(mend, band, turn))
-  best_turns = [0, 1, 2, 3].filter(turn => misfits.all(other => misfits[turn] <= other + 30))
+  best_turns = [0, 1, 2, 3].filter(turn => misfits.all(other => misfits[turn] <= other + 50))
   ensure(
     best_turns.any(turn => bar.all(i => band[2][i] != mend[2][(i + 120 * turn) % 480])),
     "{patch} fits at its bar when it's turned best, and the turns miss by {misfits}",
