@@ -93,3 +93,22 @@ test "a year stops at a page that can't be saved, and doesn't list that week" wi
       == CommandResult { exit_code: 1, stderr: "teddy: \"bears/{page}-01.svg\": it's a folder\n" }
   })
 }
+
+// The seed in the title of a page of a year's first week, or none if there's no such page.
+fn seed_on(page: Str) -> u64? {
+  text = try read_file("bears/{page}-01.svg")
+  text.cut_text(", seed ").1?.cut('<').0.to_u64()
+}
+
+test "a year that fills the disk doesn't leave last year's key beside a new sheet" with scenarios {
+  set_time_limit(120s)
+  with_tool(() => {
+    expect run_command("year bears --seed 7 --weeks 1").exit_code == 0
+    result = simulate(
+      replay: "error(Disk.write_at, 2, failed(full))",
+      () => run_command("year bears --seed 8 --weeks 1"),
+    )
+    expect result.exit_code == 1
+    expect seed_on("key") is none or seed_on("key") == seed_on("sheet")
+  })
+}
