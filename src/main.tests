@@ -112,3 +112,16 @@ test "a year that fills the disk doesn't leave last year's key beside a new shee
     expect seed_on("key") is none or seed_on("key") == seed_on("sheet")
   })
 }
+
+test "however a year stops, no sheet is left with another's key" with scenarios {
+  set_time_limit(120s)
+  with_tool(() => {
+    expect run_command("year bears --seed 7 --weeks 1").exit_code == 0
+    result = simulate(() => run_command("year bears --seed 8 --weeks 1"))
+
+    (sheet_seed, key_seed) = (seed_on("sheet"), seed_on("key"))
+    expect sheet_seed == year.seed_in(1, 7) or sheet_seed == year.seed_in(1, 8)
+    expect key_seed is none or key_seed == sheet_seed
+    if result.exit_code == 0 { expect key_seed == year.seed_in(1, 8) }
+  })
+}
