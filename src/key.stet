@@ -20,6 +20,15 @@ pub fn picture(made: Puzzle, seed: u64) -> Text uses nothing {
   }.picture(made, seed)
 }
 
+// What a key's file holds while its sheet is being saved.
+pub fn unfinished() -> Text {
+  advice = "Run teddy year again, or run teddy key with the seed and level that the sheet shows."
+  svg.document("Unfinished key", [
+    svg.text(svg.bold("This key wasn't finished"), at(140, 95), 6800),
+    svg.text("{advice}", at(140, 110), 4 * mm),
+  ])
+}
+
 // This sews in the patch that was offered, so the picture itself shows that the answer is right.
 fn mend(made: Puzzle, hole: Size) -> Html {
   answer = made.answer(hole)

@@ -60,8 +60,12 @@ fn save_year(folder: Path, options: YearOptions) {
   for week in 1..=options.weeks {
     seed = year.seed_in(week, options.seed)
     made = make_puzzle(seed, year.level_in(week, options.weeks))
+    key_file: Path = "{folder}/key-{week.zero_pad(2)}.svg"
+
+    // An earlier year's key goes first, so that it's never beside the new sheet, even if we stop.
+    io.save(key_file, key.unfinished())
     io.save("{folder}/sheet-{week.zero_pad(2)}.svg", sheet.picture(made, seed))
-    io.save("{folder}/key-{week.zero_pad(2)}.svg", key.picture(made, seed))
+    io.save(key_file, key.picture(made, seed))
     Console.print("week {week}: level {made.level}, seed {seed}")
   }
 }

@@ -94,7 +94,7 @@ test "a year stops at a page that can't be saved, and doesn't list that week" wi
   })
 }
 
-// The seed in the title of a page of a year's first week, or none if there's no such page.
+// The seed in the title of a page of a year's first week, or none if it has none.
 fn seed_on(page: Str) -> u64? {
   text = try read_file("bears/{page}-01.svg")
   text.cut_text(", seed ").1?.cut('<').0.to_u64()
@@ -109,7 +109,7 @@ test "a year that fills the disk doesn't leave last year's key beside a new shee
       () => run_command("year bears --seed 8 --weeks 1"),
     )
     expect result.exit_code == 1
-    expect seed_on("key") is none or seed_on("key") == seed_on("sheet")
+    expect read_file("bears/key-01.svg") is some(page) and page.contains("Unfinished key")
   })
 }
 
@@ -121,7 +121,7 @@ test "however a year stops, no sheet is left with another's key" with scenarios 
 
     (sheet_seed, key_seed) = (seed_on("sheet"), seed_on("key"))
     expect sheet_seed == year.seed_in(1, 7) or sheet_seed == year.seed_in(1, 8)
-    expect key_seed is none or key_seed == sheet_seed
+    expect key_seed == sheet_seed or read_file("bears/key-01.svg") == key.unfinished()
     if result.exit_code == 0 { expect key_seed == year.seed_in(1, 8) }
   })
 }
