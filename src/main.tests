@@ -1,5 +1,5 @@
 // These tests run the real main on a simulated machine.
-import server/scenarios { CommandResult, read_file, run_command, write_file }
+import server/scenarios { CommandResult, check_concurrent, read_file, run_command, write_file }
 
 fn with_tool(scene: fn()) { scenarios.run(main, autostart: false, scene) }
 
@@ -123,5 +123,12 @@ test "however a year stops, no sheet is left with another's key" with scenarios 
     expect sheet_seed == year.seed_in(1, 7) or sheet_seed == year.seed_in(1, 8)
     expect key_seed == sheet_seed or read_file("bears/key-01.svg") == key.unfinished()
     if result.exit_code == 0 { expect key_seed == year.seed_in(1, 8) }
+  })
+}
+
+test "two years that are saved in one folder at once don't mix their pages" with scenarios {
+  set_time_limit(120s)
+  with_tool(() => {
+    check_concurrent("year bears --seed 7 --weeks 1", "year bears --seed 8 --weeks 1")
   })
 }
