@@ -35,7 +35,7 @@ YearOptions is cli.Cli { seed as "-s --seed", weeks as "-w --weeks" }
 
 fn main() -> u8 {
   // So nothing in a teacher's folder is removed or renamed.
-  claim never uses files except [io.save, io.save_or_print, io.make_folders]
+  claim never uses files except [io.save, io.save_or_print, io.make_folders, io.lock]
 
   command = cli.read<Command>("teddy") catch e { return cli.report(e) }
   run(command) catch e { return io.report(1, "teddy: {e}") }
@@ -57,6 +57,7 @@ fn write_page(options: PageOptions, draw: fn(Puzzle, u64) -> Text) {
 
 fn save_year(folder: Path, options: YearOptions) {
   io.make_folders(folder)
+  _lock = io.lock("{folder}/")  // Two runs at once could leave one's sheet with the other's key.
   for week in 1..=options.weeks {
     seed = year.seed_in(week, options.seed)
     made = make_puzzle(seed, year.level_in(week, options.weeks))
