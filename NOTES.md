@@ -3,13 +3,17 @@
 ## Open questions
 - **How small a difference can a preschooler see?** The spec doesn't say. We take it to be 2 mm along the hole's edge and 1 mm deep, in clearly different shades. Nobody has tried that on children.
 - **What does "turned" cover?** Holes are square, so a patch goes into one in four ways. Flipping it over doesn't count, since the back of the paper is blank.
+- **Should breaks in a row count as one?** They don't, so about 4% of the wrong patches on levels 2 to 5 are wrong for a longer stretch than their level suggests, up to 14 mm. Joining them would change the sheets that seeds give, against rule 6.
+- **Should a sheet set its own page size?** It doesn't, so a browser's default portrait page shrinks it to about three quarters, and a 2 mm difference to 1.5 mm, with no warning. Setting it would change the pinned bytes of every sheet, though no puzzle.
+- **Should the key say how to turn each wrong patch?** It doesn't, and has little room to. Where two turns fit equally well, the red bar may only be right for one.
+- **Should a shorter year clear away a longer one's last weeks?** It doesn't, since no file is ever removed. So the folder then holds weeks from both.
 
 ## Rules that must always hold
 1. Exactly one offered patch continues the pattern in each hole, even when the patches are turned.
 2. Every wrong patch disagrees somewhere along the hole's edge, where a child can see it, whichever way it's turned.
 3. No hole crosses a seam, and no two holes touch.
 4. Every hole has a wrong patch with a smaller difference than any on a sheet of a lower level.
-5. The key shows the sheet's own bear, mended with the patches that it names.
+5. The key shows the sheet's own bear, mended with the patches that it names. A year never leaves a sheet beside another's key.
 6. The same seed and level always give the same sheet, in later releases too, so that a new key matches an old sheet.
 
 ## Other rules
@@ -18,6 +22,8 @@
 - Each hole is offered two wrong patches of its own color. They have different flaws, and differ visibly from each other.
 - A striped patch is never mirrored, since it would fit again once it's turned.
 - From level 3, every sheet has a shifted patch, a mirrored one and one with another repeat. Levels 1 and 2 may lack a kind.
+- A red bar on the key marks a patch's widest break at the turn that looks best, which is the one that gets the least of its first millimeter wrong. So the bar may be wider than the patch's difference.
 - A seed is from 0 to 2^64 − 1, and gives a different bear at each level. A year has 1 to 53 weeks, and prints each week's level and seed.
 - Saving replaces a file of the same name, and leaves a folder's other files alone.
+- A year that stops partway may leave one key as a page that says that it wasn't finished. Years that are saved in one folder at once take turns.
 - The exit code is 2 for a wrong command line, and 1 if a page can't be saved.

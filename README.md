@@ -10,10 +10,10 @@ Build it with `stet release -o out/teddy`, and then:
 
 `year` saves bears/sheet-01.svg, bears/key-01.svg and so on, from level 1 up to level 5. Every page shows its seed and level, so it can be made again.
 
-Print the pages in landscape, at full size and with no margins, on A4 or US Letter. Holes and patches are then 24 mm wide, and children can cut the patches out and try them.
+Print the pages in landscape, at full size and with no margins, on A4 or US Letter. Holes and patches are then 24 mm wide, and children can cut the patches out and try them. Printing to fit a portrait page shrinks the differences too, by about a quarter.
 
 ## Levels
-A wrong patch's *difference* is the widest break in the pattern that it leaves along the hole's edge, when it's turned to fit best. A break only counts if it's in shade (light, medium or dark), and 1 mm deep on both sides of the edge. It's measured at every quarter of a millimeter.
+A wrong patch's *difference* is the widest break in the pattern that it leaves along the hole's edge, when it's turned to make that as narrow as it can be. A break only counts if it's in shade (light, medium or dark), and 1 mm deep on both sides of the edge. It ends at a corner, and wherever the bear's fabric changes shade, so a patch with several breaks in a row can look easier than its level. It's measured at every quarter of a millimeter.
 
 | Level | Difference | Holes | Patches | Offered turned |
 |-|-|-|-|-|
@@ -38,19 +38,19 @@ A wrong patch's *difference* is the widest break in the pattern that it leaves a
 
 **Also proved:**
 - Every hole has a wrong patch with a smaller difference than any wrong patch of any puzzle of a lower level.
-- The smallest difference that's worked out for a page is that of its closest wrong patch, and is in the level's range.
+- The smallest difference that's worked out for a page is that of the closest wrong patch of any color in any hole, and is in the level's range.
 - Any two different shades are at least 60 of 255 apart when they're copied in gray.
 - A year starts at level 1 and never gets easier, and it ends at level 5 if it has more than one week.
-- All that the program does with files is to save them and to make folders, so it never removes one.
+- All that the program does with files is to save them, and to make and lock folders, so it never removes one.
 
-**Where the proofs stop.** They're about the puzzle, and not the SVG that's drawn from it. They take a fabric's colors from `Swatch.dye_at`, and they say nothing about a break between the points where it's measured.
+**Where the proofs stop.** They're about the puzzle, and not the SVG that's drawn from it. They take a fabric's colors from `Swatch.dye_at`, and they say nothing about the fabric between the points where it's measured.
 
 **Only tested:**
-- That the pages show the puzzle. test/solver.stet reads both pages back, tries every patch in every hole, and compares what it finds with the key's answers, tags, turns and frames. It also checks that no line or lettering covers the millimeter on each side of an edge. The gate does this for over 200 sheets, with a small viewer of our own and not a printer.
-- That the key names each flaw rightly and puts its red bar on a break, on one sheet each.
+- That the pages show the puzzle. test/solver.stet reads both pages back, tries every patch in every hole, and compares what it finds with the key's answers, tags, turns, frames and red bars. It also checks that no line or lettering covers the millimeter on each side of an edge. The gate does this for over 200 sheets, with a small viewer of our own and not a printer.
+- That the key names each flaw rightly, on one sheet.
 - That the search finds a puzzle, that the patches are shuffled and from level 3 turned, and that the holes differ in color and take in every pattern.
 - That a seed and a level still give the sheet that they always did. The checksums of 61 sheets are pinned, in src/sheet.tests and test/run.sh.
-- That saving replaces only the pages that it names.
+- That saving replaces only the pages that it names, and that `year` leaves no sheet beside another's key, even if it's stopped or run twice at once.
 
 To solve more sheets than the gate does, such as 80 years of them, which takes a few minutes:
 
