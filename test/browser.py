@@ -9,11 +9,15 @@ import signal
 import subprocess
 import sys
 import zlib
+from collections import namedtuple
 from pathlib import Path
 
 PAPERS = {"A4": (210, 297), "US Letter": (215.9, 279.4)}  # Upright, as a printer starts out.
 MM_PER_INCH = 25.4
 MM_PER_POINT = MM_PER_INCH / 72
+UNPRINTABLE = 5  # A printer can't reach this many millimeters at the edge of its paper.
+
+Box = namedtuple("Box", "name left top right bottom")
 
 
 class Browser:
@@ -65,9 +69,39 @@ class Browser:
             new Promise(done => document.readyState == "complete" ? done() : onload = done)
         """)
 
+    def boxes(self, selector):
+        """The box around each of these elements, in millimeters from the page's top left."""
+        found = self.call("Runtime.evaluate", returnByValue=True, expression=f"""
+            [...document.querySelectorAll({json.dumps(selector)})].map(element => {{
+                const box = element.getBoundingClientRect()
+                const line = Number(element.getAttribute("stroke-width")) / 2
+                const mm = {MM_PER_INCH} / 96
+                return [
+                    element.textContent || element.getAttribute("d").slice(0, 40),
+                    box.left * mm - line, box.top * mm - line,
+                    box.right * mm + line, box.bottom * mm + line,
+                ]
+            }})
+        """)["result"]["value"]
+        assert found, f"the page has no {selector}"
+        return [Box(*values) for values in found]
 
-def teddy(arguments):
-    subprocess.run([os.environ["PROGRAM"], *arguments.split()], check=True, capture_output=True)
+
+def teddy(arguments, exit_code=0):
+    run = subprocess.run([os.environ["PROGRAM"], *arguments.split()], capture_output=True)
+    assert run.returncode == exit_code, run
+
+
+def make_pages():
+    """Every kind of page that the program makes, at every level."""
+    teddy("sheet -s 7 -l 5 -o bear.svg")
+    teddy(f"key -s {2**64 - 1} -l 5 -o longest-footer.svg")
+    teddy("year bears -s 1 -w 5")
+
+    # A year that can't save a sheet leaves the page for an unfinished key.
+    os.makedirs("stopped/sheet-01.svg")
+    teddy("year stopped -s 1", exit_code=1)
+    return [page for page in sorted(Path().glob("**/*.svg")) if page.is_file()]
 
 
 def printing_faults(browser):
@@ -94,13 +128,20 @@ def printing_faults(browser):
         if any(abs(side - 24) > 0.02 for side in hole):
             yield f"on {paper} a hole is {hole[0]:.2f} by {hole[1]:.2f} mm"
 
+        # The outlines go around all the fabric.
+        for box in browser.boxes("text, [stroke]"):
+            if min(box.left, box.top, long - box.right, short - box.bottom) < UNPRINTABLE:
+                yield f"on {paper} it's cut off at {box}"
+
 
 def main():
     signal.alarm(300)
-    teddy("sheet -s 7 -l 5 -o bear.svg")
+    faults = []
+    pages = make_pages()
     with Browser() as browser:
-        browser.open("bear.svg")
-        faults = [f"bear.svg: {fault}" for fault in printing_faults(browser)]
+        for page in pages:
+            browser.open(page)
+            faults += [f"{page}: {fault}" for fault in printing_faults(browser)]
     sys.exit("\n".join(faults) or 0)
 
 
