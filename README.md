@@ -10,7 +10,7 @@ Build it with `stet release -o out/teddy`, and then:
 
 `year` saves bears/sheet-01.svg, bears/key-01.svg and so on, from level 1 up to level 5. Every page shows its seed and level, so it can be made again.
 
-Print the pages in landscape, at full size and with no margins, on A4 or US Letter. Holes and patches are then 24 mm wide, and children can cut the patches out and try them. Printing to fit a portrait page shrinks the differences too, by about a quarter.
+Print the pages from a browser, with its default settings, on A4 or US Letter. Each sets itself up as one landscape page at full size. Holes and patches are then 24 mm wide, and children can cut the patches out and try them. If you print in another way, choose landscape, full size and no margins, since shrinking a page shrinks its differences too.
 
 ## Levels
 A wrong patch's *difference* is the widest break in the pattern that it leaves along the hole's edge, when it's turned to make that as narrow as it can be. A break only counts if it's in shade (light, medium or dark), and 1 mm deep on both sides of the edge. It ends at a corner, and wherever the bear's fabric changes shade, so a patch with several breaks in a row can look easier than its level. It's measured at every quarter of a millimeter.
@@ -47,9 +47,10 @@ A wrong patch's *difference* is the widest break in the pattern that it leaves a
 
 **Only tested:**
 - That the pages show the puzzle. test/solver.stet reads both pages back, tries every patch in every hole, and compares what it finds with the key's answers, tags, turns, frames and red bars. It also checks that no line or lettering covers the millimeter on each side of an edge. The gate does this for over 200 sheets, with a small viewer of our own and not a printer.
+- That every kind of page prints as one landscape page at full size, with nothing within 5 mm of the paper's edge. test/browser.py has Chromium print them to PDF, so the gate needs Chromium and Python 3. No other browser has been tried.
 - That the key names each flaw rightly, on one sheet.
 - That the search finds a puzzle, that the patches are shuffled and from level 3 turned, and that the holes differ in color and take in every pattern.
-- That a seed and a level still give the sheet that they always did. The checksums of 61 sheets are pinned, in src/sheet.tests and test/run.sh.
+- That a seed and a level still give the puzzle that they always did. The first release's checksums of 61 sheets are pinned, in src/sheet.tests and test/run.sh, and cover all but the line that sets a page up for printing.
 - That saving replaces only the pages that it names, and that `year` leaves no sheet beside another's key, even if it's stopped or run twice at once.
 
 To solve more sheets than the gate does, such as 80 years of them, which takes a few minutes:

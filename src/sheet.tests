@@ -6,8 +6,13 @@ import ./swatch { Swatch }
 import /test/solver { ring }
 import /test/viewer { View }
 
+// The first release's sheets lacked this line, which draws nothing.
+const print_setup = "<style>@page \{ size: landscape; margin: 0 }</style>\n"
+
 fn checksum(seed: u64, level: Level) -> u32 {
-  crc.crc32(0, picture(make_puzzle(seed, level), seed))
+  (before, some(after)) = picture(make_puzzle(seed, level), seed).cut_text(print_setup)
+    else panic("the sheet isn't set up for printing")
+  crc.crc32(0, before + after)
 }
 
 // Teachers keep printed sheets, and make their keys later. These are the checksums of sheets from

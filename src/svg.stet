@@ -10,12 +10,17 @@ pub const white = 0xffffff
 const page_width = 279 * mm
 const page_height = 210 * mm
 
+// Without this, a browser shrinks the page to fit inside the margins of upright paper. It names no
+// size of paper, so that the printer's own is used, and nothing has to be scaled to fit that.
+const print_setup: Html = `<style>@page { size: landscape; margin: 0 }</style>`
+
 pub fn document(title: Str, contents: [Html]) -> Text {
   (width, height) = (length(page_width), length(page_height))
   paper = filled(rectangle(Rect { left: 0, top: 0, right: page_width, bottom: page_height }), white)
   picture: Html = """
     <svg xmlns="http://www.w3.org/2000/svg" width="{width}mm" height="{height}mm" viewBox="0 0 {width} {height}" font-family="Verdana, DejaVu Sans, sans-serif">
     <title>{title}</title>
+    {print_setup}
     {paper}{contents}</svg>
     """
   picture.xml() + "\n"

@@ -26,9 +26,11 @@ expect_exit 0 "$PROGRAM" year class/bears --seed 18446744073709551615 --weeks 53
 expect_text out 'week 53: level 5'
 [ "$(cksum class/bears/*.svg | cut -d ' ' -f 1 | sort -u | wc -l)" -eq 106 ]
 
-# These are the seeds and the sheets that the first release gave, and they must never change.
+# These are the seeds and the sheets that the first release gave, and they must never change. A
+# sheet has gained one line since then, which draws nothing.
+print_setup='<style>@page { size: landscape; margin: 0 }</style>'
 [ "$(cksum < out)" = '2661892680 1634' ] || { echo "the year's seeds have changed"; exit 1; }
-[ "$(cat class/bears/sheet-*.svg | cksum)" = '1466889799 4958007' ] ||
+[ "$(grep -hvxF "$print_setup" class/bears/sheet-*.svg | cksum)" = '1466889799 4958007' ] ||
   { echo "the year's sheets have changed"; exit 1; }
 
 expect_exit 2 "$PROGRAM" key --seed 1 --level 6

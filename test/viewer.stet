@@ -30,6 +30,9 @@ type Group { matrix: Matrix = [1.0, 0.0, 0.0, 1.0, 0.0, 0.0], clip: Area? = none
 // The six numbers of SVG's matrix().
 type Matrix = [F64; 6]
 
+// Any other style could change what's drawn. test/browser.py checks what this one does.
+const print_setup = `@page { size: landscape; margin: 0 }`
+
 pub fn View.new(svg: Str) -> View {
   var view = View {}, groups: List<Group> = [Group {}]
   var clips = Map<Text, List<Shape>>(), open_clip: Text? = none
@@ -40,6 +43,7 @@ pub fn View.new(svg: Str) -> View {
     if not is_known(tag) { panic("the viewer doesn't know <{tag}>") }
     match tag.cut(' ').0 {
       "svg" => view.size = paper_size(tag)
+      "style" => if text != print_setup { panic("the viewer doesn't know the style {text}") }
       "clipPath" => open_clip = "url(#{attribute(tag, "id")})"
       "g" => {
         matrix = transformed(group.matrix, attribute(tag, "transform"))
@@ -157,6 +161,7 @@ fn is_known(tag: Str) -> Bool {
 table known_attributes(element: Str) -> Str? {
   "svg"      => "xmlns width height viewBox font-family"
   "title"    => ""
+  "style"    => ""
   "clipPath" => "id"
   "g"        => "transform clip-path"
   "path"     => "d fill stroke stroke-width stroke-dasharray stroke-linecap"
