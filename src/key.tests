@@ -3,7 +3,7 @@ import ./fabric { Fabric, Grain, Motif }
 import ./maker { make_puzzle }
 import ./sheet
 import ./swatch { Swatch }
-import /test/solver { check_pages, rim }
+import /test/solver { check_pages, named_turn, rim }
 import /test/viewer { Spot, View }
 
 test "a patch is drawn in the colors that the rules see" {
@@ -85,6 +85,20 @@ test "a red bar isn't where the pattern continues, once its patch is turned the 
   // The bar overhangs each end of the break by half a millimeter.
   bar_start = rim(key_view, "A", 13.0).find(0xe01b24) else panic("there's no bar")
   for i in bar_start + 3..bar_start + 10 { expect patch_rim[i] != hole_rim[(i + 3 * 120) % 480] }
+}
+
+// As printed, F looks about as good in hole 2, and matches all down the side that has its bar.
+test "a patch disagrees at its red bar, once it's turned as the key says" {
+  set_time_limit(120s)
+  made = make_puzzle(25, 1)
+  (sheet_view, key_view) = (View(sheet.picture(made, 25)), View(picture(made, 25)))
+  (hole_rim, patch_rim) = (rim(sheet_view, "2", 12.001), rim(key_view, "F", 11.999))
+  turn = named_turn(key_view, "F")
+
+  bar_start = rim(key_view, "F", 13.0).find(0xe01b24) else panic("there's no bar")
+  for i in bar_start + 3..bar_start + 30 { expect patch_rim[i] != hole_rim[(i + turn * 120) % 480] }
+  expect turn == 2
+  expect key_view.captions.any(caption => caption.words == "1 = E, 2 = C")
 }
 
 test "the key says what was done to each wrong patch" {

@@ -29,6 +29,10 @@ const white = 0xffffff
 const red = 0xe01b24
 const advice = ["", ", turn right", ", half turn", ", turn left"]
 
+// The sign for each turn of a wrong patch, and the words that have to explain it on the key.
+const signs = [("", ""), (" ↱", " right"), (" ↻½", " half turn"), (" ↰", " left")]
+const flaws = ["shifted", "mirrored", "other repeat"]
+
 // The patch that mends a hole, and each quarter turn that makes it fit.
 data Solution { hole: Text, patch: Text, turns: List<Int> }
 
@@ -137,6 +141,17 @@ fn check_bar(key: View, patch: Str, mends: [Band]) {
     best_turns.any(turn => bar.all(i => band[2][i] != mend[2][(i + 120 * turn) % 480])),
     "{patch} fits at its bar when it's turned best, and the turns miss by {misfits}",
   )
+}
+
+// How the key says to turn a wrong patch. Its remark has to name a flaw too.
+pub fn named_turn(key: View, patch: Str) -> Int {
+  remarks = key.captions_at(center_of(key, patch))
+  turn = signs.find_where(((sign, _)) => flaws.any(flaw => remarks == ["{patch} {flaw}{sign}"]))
+    else fail Fault { what: "the key says {remarks}" }
+  (sign, meaning) = signs[turn]
+  is_explained = key.captions.any(caption => caption.words.contains("{sign}{meaning}"))
+  ensure(is_explained, "the key doesn't explain{sign}")
+  turn
 }
 
 // A square's rims, at each quarter of its first millimeter from the edge inward.
