@@ -120,8 +120,8 @@ fn check_offer(sheet: View, key: View, patch: Str, is_true: Bool) {
   ensure(is_unmarked, "the sheet marks {patch}")
 }
 
-// A teacher turns a wrong patch until it looks most like the mend of its own color. Then it has to
-// be wrong all along its red bar.
+// A teacher turns a wrong patch as the key says, and compares it with the mend of its own color. It
+// has to be wrong all along its red bar, and no other turn may look better.
 fn check_bar(key: View, patch: Str, mends: [Band]) {
   band = first_millimeter(key, center_of(key, patch))
   mend = mends.first_where(other => other[0].any(color => band[0].has(color)))
@@ -133,13 +133,18 @@ fn check_bar(key: View, patch: Str, mends: [Band]) {
   ensure(marked.size >= 12, "the bar at {patch} is too short")
   bar = marked[3..marked.size - 3]
 
+  turn = named_turn(key, patch)
+  ensure(
+    bar.all(i => band[2][i] != mend[2][(i + 120 * turn) % 480]),
+    "{patch} fits at its bar after the {turn} quarter turns that the key gives it",
+  )
+
   // A stripe's border may lie exactly on one of the five rims, and so move a count by a fifth of a
   // side. So turns that are within 5 mm of each other count as a tie.
-  misfits = List.filled_by(4, turn => misfit(mend, band, turn))
-  best_turns = [0, 1, 2, 3].filter(turn => misfits.all(other => misfits[turn] <= other + 50))
+  misfits = List.filled_by(4, other => misfit(mend, band, other))
   ensure(
-    best_turns.any(turn => bar.all(i => band[2][i] != mend[2][(i + 120 * turn) % 480])),
-    "{patch} fits at its bar when it's turned best, and the turns miss by {misfits}",
+    misfits.all(other => misfits[turn] <= other + 50),
+    "the key gives {patch} {turn} quarter turns, but the turns miss by {misfits}",
   )
 }
 
