@@ -4,7 +4,6 @@
 - **How small a difference can a preschooler see?** The spec doesn't say. We take it to be 2 mm along the hole's edge and 1 mm deep, in clearly different shades. Nobody has tried that on children.
 - **What does "turned" cover?** Holes are square, so a patch goes into one in four ways. Flipping it over doesn't count, since the back of the paper is blank.
 - **Should breaks in a row count as one?** They don't, so about 4% of the wrong patches on levels 2 to 5 are wrong for a longer stretch than their level suggests, up to 14 mm. Joining them would change the sheets that seeds give, against rule 6.
-- **Should the key say how to turn each wrong patch?** It doesn't, and has little room to. Where two turns fit equally well, the red bar may only be right for one.
 - **Should a shorter year clear away a longer one's last weeks?** It doesn't, since no file is ever removed. So the folder then holds weeks from both.
 
 ## Rules that must always hold
@@ -15,6 +14,7 @@
 5. The key shows the sheet's own bear, mended with the patches that it names. A year never leaves a sheet beside another's key.
 6. The same seed and level always give the same puzzle and answers, in later releases too, so that a new key matches an old sheet. The puzzle is the bear, holes, patches, letters and grade. The rest of a page may change where a ticket asks for it.
 7. With a browser's default settings, every page prints as one landscape page of A4 or US Letter, at full size and with nothing cut off. So its holes and patches are 24 mm wide.
+8. A wrong patch, turned as the key says and laid in the hole of its color, disagrees at its red bar.
 
 ## Other rules
 - Every bear has stripes, checks and spots. Each hole is in a different piece, of a different color, and every pattern gets a hole before any gets a second.

@@ -4,9 +4,9 @@ import ./draw
 import ./edge { misfit, widest_break }
 import ./geometry { Point, Rect, Turn, at, mm, origin, undo }
 import ./page { Page, letter }
-import ./puzzle { Flaw, Patch, Puzzle }
+import ./puzzle { Flaw, Puzzle }
 import ./svg
-import ./swatch { half_side }
+import ./swatch { Swatch, half_side }
 
 pub fn picture(made: Puzzle, seed: u64) -> Text uses nothing {
   answers =
@@ -14,7 +14,8 @@ pub fn picture(made: Puzzle, seed: u64) -> Text uses nothing {
   Page {
     title: "The Mended Bear",
     subtitle: answers.join(", "),
-    hint: "A red bar marks where a wrong patch still breaks the pattern when it's turned to fit best.",
+    hint: "A red bar marks a break, with the patch as printed or turned:"
+      + "{turn_sign(1)} right,{turn_sign(2)} half turn,{turn_sign(3)} left.",
     holes: List.filled_by(made.holes.size, hole => mend(made, hole)),
     patches: List.filled_by(made.patches.size, index => marked_patch(made, index)),
   }.picture(made, seed)
@@ -44,7 +45,11 @@ fn mend(made: Puzzle, hole: Size) -> Html {
 fn marked_patch(made: Puzzle, index: Size) -> Html {
   patch = made.patches[index]
   (mark, remark) = match patch.flaw {
-    some(flaw) => (break_bar(made, patch), copy flaw_words(flaw))
+    some(flaw) => {
+      missing = made.holes[patch.hole].missing()
+      turn = best_turn(missing, patch.swatch)
+      (break_bar(missing, patch.swatch, turn), "{flaw_words(flaw)}{turn_sign(turn)}")
+    }
     none => (
       svg.stroked(svg.rectangle(Rect.around(origin, half_side + mm)), 800),
       "hole {patch.hole + 1}{turn_words(made.answer(patch.hole).turn)}",
@@ -58,15 +63,17 @@ fn marked_patch(made: Puzzle, index: Size) -> Html {
   ])
 }
 
-// The key doesn't say how to turn a wrong patch, so the bar is for the turn that a teacher would
-// pick by eye. The turn that grades the patch may have many narrow breaks, and look far worse.
-fn break_bar(made: Puzzle, patch: Patch) -> Html {
-  missing = made.holes[patch.hole].missing()
-  best_turn = [0, 1, 2, 3].min_by(turn => misfit(missing, patch.swatch.turned(turn)))
+// The turn that a teacher would pick by eye. The turn that grades the patch may have many narrow
+// breaks, and look far worse.
+fn best_turn(missing: Swatch, patch: Swatch) -> Turn {
+  [0, 1, 2, 3].min_by(turn => misfit(missing, patch.turned(turn)))
     else panic("there are four turns")
-  widest =
-    widest_break(missing, patch.swatch.turned(best_turn)) else panic("a wrong patch always breaks")
-  line = Rect.enclosing(widest.ends_outside().map(end => end.turned(undo(best_turn))))
+}
+
+// Marks, on the patch as it's printed, the widest break that it leaves after this turn.
+fn break_bar(missing: Swatch, patch: Swatch, turn: Turn) -> Html {
+  widest = widest_break(missing, patch.turned(turn)) else panic("a wrong patch always breaks")
+  line = Rect.enclosing(widest.ends_outside().map(end => end.turned(undo(turn))))
   svg.filled(svg.rectangle(line.grown(500)), 0xe01b24)
 }
 
@@ -81,4 +88,12 @@ table turn_words(turn: Turn) -> Str {
   1 => ", turn right"
   2 => ", half turn"
   3 => ", turn left"
+}
+
+// Those words don't fit beside a flaw's name, and level 5 has no room for a second line.
+table turn_sign(turn: Turn) -> Str {
+  0 => ""
+  1 => " ↱"
+  2 => " ↻½"
+  3 => " ↰"
 }

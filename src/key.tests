@@ -2,8 +2,7 @@
 import ./fabric { Fabric, Grain, Motif }
 import ./maker { make_puzzle }
 import ./sheet
-import ./swatch { Swatch }
-import /test/solver { check_pages, named_turn, rim }
+import /test/solver { check_pages, named_turn, rim, signs }
 import /test/viewer { Spot, View }
 
 test "a patch is drawn in the colors that the rules see" {
@@ -101,6 +100,11 @@ test "a patch disagrees at its red bar, once it's turned as the key says" {
   expect key_view.captions.any(caption => caption.words == "1 = E, 2 = C")
 }
 
+test "a wrong patch's turn is named on the fullest level too" {
+  set_time_limit(120s)
+  expect named_turn(View(picture(make_puzzle(6, 5), 6)), "D") == 2
+}
+
 test "the key says what was done to each wrong patch" {
   set_time_limit(120s)
   made = make_puzzle(14, 3)
@@ -119,8 +123,9 @@ test "the key says what was done to each wrong patch" {
       continue
     }
 
+    (sign, _) = signs[named_turn(view, letter(index))]
     expect view.labels.get(letter(index)) is some(center)
-      and view.captions_at(center) == ["{letter(index)} {remark}"]
+      and view.captions_at(center) == ["{letter(index)} {remark}{sign}"]
     seen.add(remark)
   }
 

@@ -30,7 +30,7 @@ const red = 0xe01b24
 const advice = ["", ", turn right", ", half turn", ", turn left"]
 
 // The sign for each turn of a wrong patch, and the words that have to explain it on the key.
-const signs = [("", ""), (" ↱", " right"), (" ↻½", " half turn"), (" ↰", " left")]
+pub const signs = [("", ""), (" ↱", " right"), (" ↻½", " half turn"), (" ↰", " left")]
 const flaws = ["shifted", "mirrored", "other repeat"]
 
 // The patch that mends a hole, and each quarter turn that makes it fit.
@@ -140,10 +140,10 @@ fn check_bar(key: View, patch: Str, mends: [Band]) {
   )
 
   // A stripe's border may lie exactly on one of the five rims, and so move a count by a fifth of a
-  // side. So turns that are within 5 mm of each other count as a tie.
+  // side, up for one turn and down for another. So turns within 10 mm of each other count as a tie.
   misfits = List.filled_by(4, other => misfit(mend, band, other))
   ensure(
-    misfits.all(other => misfits[turn] <= other + 50),
+    misfits.all(other => misfits[turn] <= other + 100),
     "the key gives {patch} {turn} quarter turns, but the turns miss by {misfits}",
   )
 }
