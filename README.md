@@ -50,6 +50,7 @@ A wrong patch's *difference* is the widest break in the pattern that it leaves a
 **Only tested:**
 - That the pages show the puzzle. test/solver.stet reads both pages back, tries every patch in every hole, and compares what it finds with the key's answers, tags, turns, frames and red bars. It tries each bar at just the turn that the key names. It also checks that no line or lettering covers the millimeter on each side of an edge. The gate does this for over 200 sheets, with a small viewer of our own and not a printer.
 - That every kind of page prints as one landscape page at full size, with nothing within 5 mm of the paper's edge. test/browser.py has Chromium print them to PDF, so the gate needs Chromium and Python 3. No other browser has been tried.
+- That a key's lettering is clear of other lettering, patches, frames and bars, on seven keys as Chromium draws them in the fonts that it finds.
 - That the key names each flaw rightly, on one sheet.
 - That the search finds a puzzle, that the patches are shuffled and from level 3 turned, and that the holes differ in color and take in every pattern.
 - That a seed and a level still give the puzzle that they always did. The first release's checksums of 61 sheets are pinned, in src/sheet.tests and test/run.sh, and cover all but the line that sets a page up for printing.

@@ -17,7 +17,7 @@ MM_PER_INCH = 25.4
 MM_PER_POINT = MM_PER_INCH / 72
 UNPRINTABLE = 5  # A printer can't reach this many millimeters at the edge of its paper.
 
-Box = namedtuple("Box", "name left top right bottom")
+Box = namedtuple("Box", "name font_size left top right bottom")
 
 
 class Browser:
@@ -78,6 +78,7 @@ class Browser:
                 const mm = {MM_PER_INCH} / 96
                 return [
                     element.textContent || element.getAttribute("d").slice(0, 40),
+                    Number(element.getAttribute("font-size")),
                     box.left * mm - line, box.top * mm - line,
                     box.right * mm + line, box.bottom * mm + line,
                 ]
@@ -95,6 +96,7 @@ def teddy(arguments, exit_code=0):
 def make_pages():
     """Every kind of page that the program makes, at every level."""
     teddy("sheet -s 7 -l 5 -o bear.svg")
+    teddy("key -s 6 -l 5 -o key.svg")
     teddy(f"key -s {2**64 - 1} -l 5 -o longest-footer.svg")
     teddy("year bears -s 1 -w 5")
 
@@ -134,6 +136,22 @@ def printing_faults(browser):
                 yield f"on {paper} it's cut off at {box}"
 
 
+def gap(a, b):
+    return max(a.left - b.right, b.left - a.right, a.top - b.bottom, b.top - a.bottom)
+
+
+def lettering_faults(browser):
+    """No lettering may be small, or come near other lettering, a patch, a frame or a bar."""
+    lines = browser.boxes("text")
+    offers = browser.boxes("svg > g:not(:first-of-type) > path")  # The first group is the bear.
+    for index, line in enumerate(lines):
+        if line.font_size < (2.6 if line.name.startswith("Level ") else 2.9):
+            yield f"{line} is too small"
+        for other in lines[:index] + offers:
+            if gap(line, other) < 0.5:
+                yield f"{line} isn't clear of {other}"
+
+
 def main():
     signal.alarm(300)
     faults = []
@@ -142,6 +160,8 @@ def main():
         for page in pages:
             browser.open(page)
             faults += [f"{page}: {fault}" for fault in printing_faults(browser)]
+            if "The Mended Bear" in page.read_text("utf-8"):
+                faults += [f"{page}: {fault}" for fault in lettering_faults(browser)]
     sys.exit("\n".join(faults) or 0)
 
 
