@@ -94,6 +94,29 @@ test "a year stops at a page that can't be saved, and doesn't list that week" wi
   })
 }
 
+const left_alone = "teddy: the folder also has pages for later weeks, which were left alone"
+
+test "a shorter year points out a longer one's last week, and leaves it alone" with scenarios {
+  set_time_limit(120s)
+  with_tool(() => {
+    expect run_command("year bears -s 1 -w 4") == CommandResult {
+      stdout: "week 1: level 1, seed 7029201\nweek 2: level 2, seed 7029202\n"
+        + "week 3: level 4, seed 7029203\nweek 4: level 5, seed 7029204\n",
+    }
+
+    last_week = ["bears/sheet-04.svg", "bears/key-04.svg"]
+    pages = last_week.map(name => read_file(name) else panic("week 4 wasn't saved"))
+
+    expect run_command("year bears -s 2 -w 3") == CommandResult {
+      stdout: "week 1: level 1, seed 1021701\nweek 2: level 3, seed 1021702\n"
+        + "week 3: level 5, seed 1021703\n",
+      stderr: "{left_alone}: 4\n",
+    }
+
+    for index, name in last_week { expect read_file(name) == pages[index] }
+  })
+}
+
 // The seed in the title of a page of a year's first week, or none if it has none.
 fn seed_on(page: Str) -> u64? {
   text = try read_file("bears/{page}-01.svg")
