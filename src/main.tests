@@ -89,6 +89,7 @@ test "a year stops at a page that can't be saved, and doesn't list that week" wi
   page = each("sheet", "key")
   with_tool(() => {
     write_file("bears/{page}-01.svg/in-the-way", "")
+    write_file("bears/sheet-03.svg", "old")  // A year that fails doesn't point this out.
     expect run_command("year bears --seed 7 --weeks 2")
       == CommandResult { exit_code: 1, stderr: "teddy: \"bears/{page}-01.svg\": it's a folder\n" }
   })
@@ -114,6 +115,46 @@ test "a shorter year points out a longer one's last week, and leaves it alone" w
     }
 
     for index, name in last_week { expect read_file(name) == pages[index] }
+  })
+}
+
+// Saves a year in a folder that has these files, none of which is a page of that year, and returns
+// what's on standard error.
+fn notice_beside(names: [Text], weeks: Week) -> Text {
+  for name in names { write_file("bears/{name}", "old") }
+  result = run_command("year bears -s 1 -w {weeks}")
+  expect result.exit_code == 0 and result.stdout.lines().size == weeks
+  for name in names { expect read_file("bears/{name}") == "old" }
+  result.stderr
+}
+
+test "either page of any later week is pointed out, and each week once" with scenarios {
+  set_time_limit(120s)
+  (pages, weeks) = each(("sheet", 1), ("key", 1), ("sheet key", 2))
+  with_tool(() => {
+    numbers = List.filled_by(100, n => n).filter(n => n == 0 or n > weeks)
+    names = numbers.flat_map(n => pages.words().map(page => "{page}-{n.zero_pad(2)}.svg"))
+    later = numbers.filter(n => 1 <= n <= 53).map(n => "{n}")
+    expect notice_beside(names, weeks) == "{left_alone}: {later.join(", ")}\n"
+  })
+}
+
+test "later weeks are listed in rising order, across gaps" with scenarios {
+  with_tool(() => {
+    expect notice_beside(["key-53.svg", "sheet-09.svg", "key-09.svg", "sheet-02.svg"], 1)
+      == "{left_alone}: 2, 9, 53\n"
+  })
+}
+
+test "a name that's only like a page's isn't pointed out" with scenarios {
+  with_tool(() => {
+    write_file("bears/sheet-01.svg", "old")
+    names: List<Text> = [
+      "sheet-54.svg", "sheet-2.svg", "key-002.svg", "key-03.png", "notes.txt", "Sheet-04.svg",
+      "key-+5.svg", "key-06.svg.bak", "my-key-07.svg", "last-year/key-08.svg",
+    ]
+    expect notice_beside(names, 1) == ""
+    expect read_file("bears/sheet-01.svg") is some(page) and page.starts_with("<svg ")
   })
 }
 
