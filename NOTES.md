@@ -4,7 +4,6 @@
 - **How small a difference can a preschooler see?** The spec doesn't say. We take it to be 2 mm along the hole's edge and 1 mm deep, in clearly different shades. Nobody has tried that on children.
 - **What does "turned" cover?** Holes are square, so a patch goes into one in four ways. Flipping it over doesn't count, since the back of the paper is blank.
 - **Should breaks in a row count as one?** They don't, so about 4% of the wrong patches on levels 2 to 5 are wrong for a longer stretch than their level suggests, up to 14 mm. Joining them would change the sheets that seeds give, against rule 6.
-- **Should a shorter year clear away a longer one's last weeks?** It doesn't, since no file is ever removed. So the folder then holds weeks from both.
 
 ## Rules that must always hold
 1. Exactly one offered patch continues the pattern in each hole, even when the patches are turned.
@@ -25,5 +24,6 @@
 - A red bar on the key marks a patch's widest break at the turn that looks best, which is the one that gets the least of its first millimeter wrong. So the bar may be wider than the patch's difference.
 - A seed is from 0 to 2^64 − 1, and gives a different bear at each level. A year has 1 to 53 weeks, and prints each week's level and seed.
 - Saving replaces a file of the same name, and leaves a folder's other files alone.
+- Only a name that's exactly sheet-NN.svg or key-NN.svg, with two digits and up to 53, counts as a later week's page. A year that fails reports only its failure. One that's saved but can't list its folder says so, and its exit code is 0.
 - A year that stops partway may leave one key as a page that says that it wasn't finished. Years that are saved in one folder at once take turns.
 - The exit code is 2 for a wrong command line, and 1 if a page can't be saved.

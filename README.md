@@ -8,7 +8,9 @@ Build it with `stet release -o out/teddy`, and then:
     out/teddy key --seed 7 --level 3 --out key.svg
     out/teddy year bears --seed 2027 --weeks 36
 
-`year` saves bears/sheet-01.svg, bears/key-01.svg and so on, from level 1 up to level 5. Every page shows its seed and level, so it can be made again.
+`year` saves bears/sheet-01.svg, bears/key-01.svg and so on, from level 1 up to level 5. Every page shows its seed and level, so it can be made again. If the folder also has pages for later weeks, as from a longer year, they're left alone, and a line on standard error lists those weeks:
+
+    teddy: the folder also has pages for later weeks, which were left alone: 37, 38
 
 Print the pages from a browser, with its default settings, on A4 or US Letter. Each sets itself up as one landscape page at full size. Holes and patches are then 24 mm wide, and children can cut the patches out and try them. If you print in another way, choose landscape, full size and no margins, since shrinking a page shrinks its differences too.
 
@@ -43,7 +45,7 @@ A wrong patch's *difference* is the widest break in the pattern that it leaves a
 - The smallest difference that's worked out for a page is that of the closest wrong patch of any color in any hole, and is in the level's range.
 - Any two different shades are at least 60 of 255 apart when they're copied in gray.
 - A year starts at level 1 and never gets easier, and it ends at level 5 if it has more than one week.
-- All that the program does with files is to save them, and to make and lock folders, so it never removes one.
+- All that the program does with files is to save them, and to make, lock and list folders, so it never removes one.
 
 **Where the proofs stop.** They're about the puzzle, and not the SVG that's drawn from it. They take a fabric's colors from `Swatch.dye_at`, and they say nothing about the fabric between the points where it's measured.
 
@@ -55,6 +57,7 @@ A wrong patch's *difference* is the widest break in the pattern that it leaves a
 - That the search finds a puzzle, that the patches are shuffled and from level 3 turned, and that the holes differ in color and take in every pattern.
 - That a seed and a level still give the puzzle that they always did. The first release's checksums of 61 sheets are pinned, in src/sheet.tests and test/run.sh, and cover all but the line that sets a page up for printing.
 - That saving replaces only the pages that it names, and that `year` leaves no sheet beside another's key, even if it's stopped or run twice at once.
+- That `year` lists just the later weeks that its folder has pages for.
 
 To solve more sheets than the gate does, such as 80 years of them, which takes a few minutes:
 

@@ -35,7 +35,7 @@ YearOptions is cli.Cli { seed as "-s --seed", weeks as "-w --weeks" }
 
 fn main() -> u8 {
   // So nothing in a teacher's folder is removed or renamed.
-  claim never uses files except [io.save, io.save_or_print, io.make_folders, io.lock]
+  claim never uses files except [io.save, io.save_or_print, io.make_folders, io.lock, io.list_names]
 
   command = cli.read<Command>("teddy") catch e { return cli.report(e) }
   run(command) catch e { return io.report(1, "teddy: {e}") }
@@ -61,12 +61,30 @@ fn save_year(folder: Path, options: YearOptions) {
   for week in 1..=options.weeks {
     seed = year.seed_in(week, options.seed)
     made = make_puzzle(seed, year.level_in(week, options.weeks))
-    key_file: Path = "{folder}/key-{week.zero_pad(2)}.svg"
+    key_file: Path = "{folder}/{year.key_name(week)}"
 
     // An earlier year's key goes first, so that it's never beside the new sheet, even if we stop.
     io.save(key_file, key.unfinished())
-    io.save("{folder}/sheet-{week.zero_pad(2)}.svg", sheet.picture(made, seed))
+    io.save("{folder}/{year.sheet_name(week)}", sheet.picture(made, seed))
     io.save(key_file, key.picture(made, seed))
     Console.print("week {week}: level {made.level}, seed {seed}")
+  }
+
+  // A run whose output was lost fails as it exits, and should report only that.
+  if Stdout.flush() is :done | :failed(:busy) { point_out_later_weeks(folder, options.weeks) }
+}
+
+// The year is saved by now, so nothing here makes it fail.
+fn point_out_later_weeks(folder: Path, weeks: Week) {
+  names = io.list_names(folder) catch e {
+    Log.line("teddy: couldn't look for pages of later weeks: {e}")
+    return
+  }
+
+  later = year.later_weeks(weeks, names).map(week => "{week}").join(", ")
+  if not later.is_empty() {
+    io.print_error(
+      "teddy: the folder also has pages for later weeks, which were left alone: {later}"
+    )
   }
 }

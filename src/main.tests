@@ -158,6 +158,19 @@ test "a name that's only like a page's isn't pointed out" with scenarios {
   })
 }
 
+test "a year that's saved but can't list its folder says so, and still succeeds" with scenarios {
+  with_tool(() => {
+    result = simulate(
+      replay: "error(Fs.list, 1, failed(denied))",
+      () => run_command("year bears -s 1 -w 1"),
+    )
+    expect result == CommandResult {
+      stdout: "week 1: level 1, seed 7029201\n",
+      stderr: "teddy: couldn't look for pages of later weeks: \"bears\": access is denied\n",
+    }
+  })
+}
+
 // The seed in the title of a page of a year's first week, or none if it has none.
 fn seed_on(page: Str) -> u64? {
   text = try read_file("bears/{page}-01.svg")

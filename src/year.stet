@@ -2,8 +2,10 @@
 import random
 import ./level { Level, hardest }
 
-// A week's number, or a count of weeks. No year has more than 53.
-pub type Week = Int where 1 <= it <= 53
+const max_weeks = 53
+
+// A week's number, or a count of weeks.
+pub type Week = Int where 1 <= it <= max_weeks
 
 pub fn level_in(week: Week, weeks: Week) -> Level {
   claim if week == 1 { result == 1 }
@@ -21,6 +23,25 @@ pub proof fn no_week_is_easier(earlier: Week, later: Week, weeks: Week) {
 pub fn seed_in(week: Week, year_seed: u64) -> u64 {
   var rng = random.new(year_seed)
   u64(100 * rng.below(100_000) + week)
+}
+
+pub fn sheet_name(week: Week) -> Text { "sheet-{week.zero_pad(2)}.svg" }
+pub fn key_name(week: Week) -> Text { "key-{week.zero_pad(2)}.svg" }
+
+// The weeks after a year's last that have a page among these file names, in rising order.
+pub fn later_weeks(weeks: Week, names: [Text]) -> List<Week> {
+  var later = List<Week>()
+  for week in weeks + 1..=max_weeks {
+    if names.has(sheet_name(week)) or names.has(key_name(week)) { later.push(week) }
+  }
+
+  later
+}
+
+test "a folder's later weeks are found in any order" (weeks: Week, pages: List<(Bool, Week)>) {
+  names = pages.map(((is_key, week)) => if is_key { key_name(week) } else { sheet_name(week) })
+  later = pages.map(((_, week)) => week).filter(week => week > weeks)
+  expect later_weeks(weeks, names) == Set.of(later).keys().sorted()
 }
 
 test "the levels share a year evenly" {

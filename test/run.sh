@@ -33,6 +33,16 @@ print_setup='<style>@page { size: landscape; margin: 0 }</style>'
 [ "$(grep -hvxF "$print_setup" class/bears/sheet-*.svg | cksum)" = '1466889799 4958007' ] ||
   { echo "the year's sheets have changed"; exit 1; }
 
+# A shorter year points out the rest of that one, whatever else the folder has.
+touch "class/bears/$(printf 'not-utf8-\377')"
+expect_exit 0 "$PROGRAM" year class/bears --seed 1 --weeks 1
+expect_text err "which were left alone: $(seq -s ', ' 2 53)"
+
+# But not if it fails, even after its pages are saved.
+expect_exit 101 sh -c '"$PROGRAM" year class/bears --seed 1 --weeks 1 > /dev/full'
+[ "$(cat err)" = "The program couldn't write its standard output." ] ||
+  { echo "a year that failed said: $(cat err)"; exit 1; }
+
 expect_exit 2 "$PROGRAM" key --seed 1 --level 6
 expect_text err --level
 
