@@ -1,13 +1,11 @@
 # Notes
 
 ## Open questions
-- **How small a difference can a preschooler see?** The spec doesn't say. We take it to be 2 mm along the hole's edge and 1 mm deep, in clearly different shades. Nobody has tried that on children.
-- **What does "turned" cover?** Holes are square, so a patch goes into one in four ways. Flipping it over doesn't count, since the back of the paper is blank.
-- **Should breaks in a row count as one?** They don't, so about 4% of the wrong patches on levels 2 to 5 are wrong for a longer stretch than their level suggests, up to 14 mm. Joining them would change the sheets that seeds give, against rule 6.
+None.
 
 ## Rules that must always hold
-1. Exactly one offered patch continues the pattern in each hole, even when the patches are turned.
-2. Every wrong patch disagrees somewhere along the hole's edge, where a child can see it, whichever way it's turned.
+1. Exactly one offered patch continues the pattern in each hole, even when the patches are turned. That means the four quarter turns, and no flipping.
+2. Every wrong patch disagrees somewhere along the hole's edge, where a child can see it, whichever way it's turned. That means a break 2 mm wide and 1 mm deep.
 3. No hole crosses a seam, and no two holes touch.
 4. Every hole has a wrong patch with a smaller difference than any on a sheet of a lower level.
 5. The key shows the sheet's own bear, mended with the patches that it names. A year never leaves a sheet beside another's key.

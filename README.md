@@ -17,7 +17,7 @@ Print the pages from a browser, with its default settings, on A4 or US Letter. E
 On the key, a wrong patch has a red bar, the name of its flaw, and a sign for how to turn it: ↱ is a quarter turn right (clockwise), ↻½ a half turn, and ↰ a quarter turn left. With no sign, it goes in as printed. Turn it that way and lay it in the hole of its color, and the pattern breaks at the bar.
 
 ## Levels
-A wrong patch's *difference* is the widest break in the pattern that it leaves along the hole's edge, when it's turned to make that as narrow as it can be. A break only counts if it's in shade (light, medium or dark), and 1 mm deep on both sides of the edge. It ends at a corner, and wherever the bear's fabric changes shade, so a patch with several breaks in a row can look easier than its level. It's measured at every quarter of a millimeter.
+A wrong patch's *difference* is the widest break in the pattern that it leaves along the hole's edge, when it's turned to make that as narrow as it can be. A break only counts if it's in shade (light, medium or dark), and 1 mm deep on both sides of the edge. It ends at a corner, and wherever the bear's fabric changes shade, so breaks in a row count separately, and a patch that has them can look easier than its level. It's measured at every quarter of a millimeter, and a thin sliver of fabric can pass between those points. So a rare patch looks a little harder, or much easier, than its grade.
 
 | Level | Difference | Holes | Patches | Offered turned |
 |-|-|-|-|-|
