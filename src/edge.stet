@@ -109,13 +109,20 @@ pub fn widest_break(missing: Swatch, patch: Swatch) -> Stretch? {
 
 // How badly the patch fits as a whole: the number of probes in its first millimeter, all the way
 // round, that have the wrong shade.
+//
+// A stripe may end exactly at a probe's depth, and a whole side would then be counted in a shade
+// that depends on how the patch is turned, and that may not even be on the patch. Stripes end on
+// whole micrometers, so this works at twice the size, and looks half a micrometer off each depth:
+// inward at the edge, and outward at the others.
 pub fn misfit(missing: Swatch, patch: Swatch) -> Int {
+  (large_missing, large_patch) = (missing.doubled(), patch.doubled())
   var wrong = 0
   for side in 0..4 {
     for along in 0..steps_per_side {
       for depth in 0..=visible_depth {
-        point = probe(side, along, depth)
-        if patch.dye_at(point).shade != missing.dye_at(point).shade { wrong += 1 }
+        nudge = Point { x: 0, y: if depth == 0 { 1 } else { -1 } }.turned(side)
+        point = probe(side, along, depth).doubled().plus(nudge)
+        if large_patch.dye_at(point).shade != large_missing.dye_at(point).shade { wrong += 1 }
       }
     }
   }

@@ -56,6 +56,17 @@ test "a misfit counts every wrong probe, however narrow the breaks" {
   expect misfit(missing, cut(:awning, 7 * mm)) == 2 * 2 * 4 * 5
 }
 
+test "a stripe that ends at a probe's depth counts the same, whichever way round it's woven" {
+  offset = each(0..=4) * step * each(-1, 1) + each(-1, 0, 1)
+
+  // Awning is the same again when it's flipped about the middle of a stripe.
+  (missing, patch) = (cut(:awning, 6 * mm), cut(:awning, offset))
+  flipped = Swatch { ..cut(:awning, 12 * mm - offset), is_mirrored: true }
+
+  // The probes that run across the stripes may still meet a border, on two sides.
+  expect (misfit(missing, patch) - misfit(missing, flipped)).abs() <= 2 * 2 * 5
+}
+
 test "a hole isn't fair if a stripe ends along its edge, or no pattern crosses it" {
   expect is_fair(cut(:awning, 6 * mm))
   expect not is_fair(cut(:awning, each(-500, 0, 500)))

@@ -15,6 +15,8 @@ pub fn at(x: Int, y: Int) -> Point { Point { x: x * mm, y: y * mm } }
 
 pub fn Point.plus(self, other: Point) -> Point { Point { x: @x + other.x, y: @y + other.y } }
 
+pub fn Point.doubled(self) -> Point { @plus(self) }
+
 // An upright rectangle, which includes its border.
 pub data Rect { left: Coordinate, top: Coordinate, right: Coordinate, bottom: Coordinate }
 

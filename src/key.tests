@@ -66,12 +66,17 @@ test "the key's bear is the sheet's, with each hole in one fabric and mended" {
   }
 }
 
-// In the second, a stripe ends exactly on patch B's edge, and two of B's turns nearly tie.
+// In the second, a stripe ends exactly on patch B's edge.
 test "a red bar lies where its patch disagrees, when that's turned to fit best" {
   set_time_limit(120s)
   seed = u64(each(14, 3_849_049))
   made = make_puzzle(seed, 5)
   check_pages(sheet.picture(made, seed), picture(made, seed), seed, 5)
+}
+
+test "a stripe that ends on a patch's edge doesn't hide its best turn" {
+  set_time_limit(120s)
+  expect named_turn(View(picture(make_puzzle(3_849_049, 5), 3_849_049)), "B") == 2
 }
 
 // Turned left, A disagrees with 12 mm of hole 2's edge, and any other way with over twice that.

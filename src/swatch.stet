@@ -25,6 +25,12 @@ pub fn Swatch.turned(self, turn: Turn) -> Swatch {
   Swatch { ..self, turn: (@turn + turn) % 4 }
 }
 
+// The same pattern, at twice the size.
+pub fn Swatch.doubled(self) -> Swatch {
+  fabric = Fabric { ..@fabric, thread: 2 * @fabric.thread }
+  Swatch { ..self, fabric, center: @center.doubled() }
+}
+
 // Laid in the hole, the patch has the color of the missing fabric at every point.
 pub spec fn Swatch.continues(self, missing: Swatch) -> Bool {
   every point: Point {

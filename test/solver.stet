@@ -139,11 +139,10 @@ fn check_bar(key: View, patch: Str, mends: [Band]) {
     "{patch} fits at its bar after the {turn} quarter turns that the key gives it",
   )
 
-  // A stripe's border may lie exactly on one of the five rims, and so move a count by a fifth of a
-  // side, up for one turn and down for another. So turns within 10 mm of each other count as a tie.
+  // Turns within 5 mm of each other count as a tie.
   misfits = List.filled_by(4, other => misfit(mend, band, other))
   ensure(
-    misfits.all(other => misfits[turn] <= other + 100),
+    misfits.all(other => misfits[turn] <= other + 50),
     "the key gives {patch} {turn} quarter turns, but the turns miss by {misfits}",
   )
 }
