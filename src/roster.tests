@@ -1,0 +1,82 @@
+fn names_in(list: Str) -> List<Text> { parse(list).map(child => child.name) }
+
+fn numbered(count: Int) -> Text { List.filled_by(count, i => "Child {i + 1}\n").join("") }
+
+test "what follows a name fixes its level or moves it, stopping at 1 and 5" {
+  (line, levels) = each(
+    ("Ana", "12345"),
+    ("Ana,", "12345"),
+    ("Ana,  ", "12345"),
+    ("Ana,1", "11111"),
+    ("Ana, 2", "22222"),
+    ("Ana, 3", "33333"),
+    ("Ana, 4", "44444"),
+    ("Ana, 5", "55555"),
+    ("Ana, +1", "23455"),
+    ("Ana, +2", "34555"),
+    ("Ana, +3", "45555"),
+    ("Ana, +4", "55555"),
+    ("Ana, -1", "11234"),
+    ("Ana, -2", "11123"),
+    ("Ana, -3", "11112"),
+    ("Ana, -4", "11111"),
+  )
+  [child] = parse(line) else panic("that's one child")
+  expect child.name == "Ana"
+  expect List.filled_by(5, i => "{child.level_in(i + 1)}").join("") == levels
+}
+
+test "nothing else may follow a name" {
+  part = each("0", "6", "+0", "-0", "+5", "-5", "01", "+01", "+ 1", "+", "1.0", "2,", "2, 3", "\t2")
+  expect parse("Ana\nBen, {part}") fails Refusal { line: 2, reason: :bad_level }
+}
+
+test "blank lines, spaces, Windows line ends and a byte order mark are ignored" {
+  expect parse("\u{feff} Ana \r\n\r\n \t \n\u{a0}Ben\u{3000}, +1 \r\nCleo,2\r\n\n")
+    == parse("Ana\nBen,+1\nCleo,2")
+}
+
+test "a name is kept as it was typed" {
+  name = each("Mary  Jo", "Zoë <b> & O'Neil", "Zoe\u{308}", "7", "علی\u{200c}رضا", "é".repeat(30))
+  expect names_in("{name}, 1") == [name]
+}
+
+test "a bad name is refused" {
+  (name, reason) = each(
+    (" , 2", Reason.no_name),
+    (",", Reason.no_name),
+    ("W".repeat(31), Reason.long_name),
+    ("A\tna", Reason.control_char),
+    ("Ana\t", Reason.control_char),
+    ("Ana\rBen", Reason.control_char),
+    ("Ana\r, 2", Reason.control_char),
+    ("A\u{0}", Reason.control_char),
+    ("A\u{7f}", Reason.control_char),
+    ("A\u{85}", Reason.control_char),
+    (" Zoë , 2", Reason.repeated_name),
+    ("Zoe\u{308}", Reason.repeated_name),
+  )
+  expect parse("Zoë\n\n{name}\nCleo, 6\n") fails Refusal { line: 3, reason }
+}
+
+test "names that differ in case or accents aren't the same" {
+  expect names_in("Zoe\nzoe\nZoë").size == 3
+}
+
+test "a line that isn't UTF-8 is refused in its turn" {
+  latin1: List<u8> = ['Z', 'o', 0xeb]
+  expect parse(concat(["Ana\n\n", latin1])) fails Refusal { line: 3, reason: :not_utf8 }
+  expect parse(concat(["Ana, 6\n", latin1])) fails Refusal { line: 1, reason: :bad_level }
+}
+
+test "a list has 1 to 40 children" {
+  expect parse(numbered(40) + "\n\n").size == 40
+  expect parse("\n" + numbered(42)) fails Refusal { line: 42, reason: :too_many }
+  expect parse(each("", "\u{feff}", " \r\n\n")) fails Refusal { line: 1, reason: :no_children }
+}
+
+test "any file is read, or refused at one of its lines" (list: List<u8>) {
+  _ = parse(list) catch refusal {
+    expect 1 <= refusal.line <= list.count(byte => byte == '\n') + 1
+  }
+}
