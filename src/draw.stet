@@ -4,24 +4,24 @@ import ./bear { Bear, Piece }
 import ./dye { Dye, Shade }
 import ./fabric { Fabric, Figure, Grain }
 import ./geometry { Point, Rect, mm, origin }
-import ./svg
+import ./svg { Place }
 import ./swatch { Swatch, half_side, square }
 
 const border = 300
 
-pub fn whole_bear(teddy: Bear) -> Html {
-  pieces = List.filled_by(teddy.pieces.size, i => sewn_piece(i, teddy.pieces[i]))
+pub fn whole_bear(place: Place, teddy: Bear) -> Html {
+  pieces = List.filled_by(teddy.pieces.size, i => sewn_piece(place, i, teddy.pieces[i]))
   smile: Html = """
     <path d="M0-5V1M-8 1C-6 6 0 6 0 1C0 6 6 6 8 1" fill="none" stroke="{svg.ink}" stroke-width="1" stroke-linecap="round"/>
     """
   "{pieces}{svg.moved(teddy.smile, [smile])}"
 }
 
-fn sewn_piece(index: Int, piece: Piece) -> Html {
+fn sewn_piece(place: Place, index: Int, piece: Piece) -> Html {
   path = svg.polygon(piece.outline.corners)
   match piece.material {
     :fabric(fabric) => Html.join([
-      svg.clipped("piece", index, path, cloth(fabric, piece.outline.bounds())),
+      svg.clipped(place, "piece", index, path, cloth(fabric, piece.outline.bounds())),
       svg.stroked(path, 800),
       svg.stroked(path, 2400, dashes: "0.45 3.4"),
     ])
@@ -41,23 +41,23 @@ pub fn hole(number: Int) -> Html {
 }
 
 // A patch to cut out, around the origin.
-pub fn loose_patch(index: Int, patch: Swatch) -> Html {
+pub fn loose_patch(place: Place, index: Int, patch: Swatch) -> Html {
   cutting_line = svg.stroked(svg.rectangle(Rect.around(origin, half_side + border / 2)), border)
-  "{patch_cloth("patch", index, patch)}{cutting_line}"
+  "{patch_cloth(place, "patch", index, patch)}{cutting_line}"
 }
 
 // A patch that's stitched into the hole with this index, around the origin.
-pub fn sewn_patch(index: Int, patch: Swatch) -> Html {
+pub fn sewn_patch(place: Place, index: Int, patch: Swatch) -> Html {
   edge = svg.rectangle(square)
   stitches = svg.stroked(edge, 2400, dashes: "0 1.75 0.5 1.75")
-  Html.join([patch_cloth("mend", index, patch), svg.stroked(edge, border), stitches])
+  Html.join([patch_cloth(place, "mend", index, patch), svg.stroked(edge, border), stitches])
 }
 
-fn patch_cloth(name: Literal, index: Int, patch: Swatch) -> Html {
+fn patch_cloth(place: Place, name: Literal, index: Int, patch: Swatch) -> Html {
   cut = cloth(patch.fabric, Rect.around(patch.center, half_side))
   centered = svg.moved(Point { x: -patch.center.x, y: -patch.center.y }, [cut])
   flip = if patch.is_mirrored { -1 } else { 1 }
-  svg.clipped(name, index, svg.rectangle(square), """
+  svg.clipped(place, name, index, svg.rectangle(square), """
     <g transform="rotate({90 * patch.turn}) scale({flip} 1)">{centered}</g>
     """)
 }

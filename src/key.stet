@@ -5,19 +5,20 @@ import ./edge { misfit, widest_break }
 import ./geometry { Point, Rect, Turn, at, mm, origin, undo }
 import ./page { Page, letter }
 import ./puzzle { Flaw, Puzzle }
-import ./svg
+import ./svg { Place }
 import ./swatch { Swatch, half_side }
 
 pub fn picture(made: Puzzle, seed: u64) -> Text uses nothing {
   answers =
     List.filled_by(made.holes.size, hole => "{hole + 1} = {letter(made.answer(hole).patch)}")
   Page {
+    place: :own_file,
     title: "The Mended Bear",
     subtitle: answers.join(", "),
     hint: "A red bar marks a break, with the patch as printed or turned:"
       + "{turn_sign(1)} right,{turn_sign(2)} half turn,{turn_sign(3)} left.",
-    holes: List.filled_by(made.holes.size, hole => mend(made, hole)),
-    patches: List.filled_by(made.patches.size, index => marked_patch(made, index)),
+    holes: List.filled_by(made.holes.size, hole => mend(:own_file, made, hole)),
+    patches: List.filled_by(made.patches.size, index => marked_patch(:own_file, made, index)),
   }.picture(made, seed)
 }
 
@@ -31,18 +32,18 @@ pub fn unfinished() -> Text {
 }
 
 // This sews in the patch that was offered, so the picture itself shows that the answer is right.
-fn mend(made: Puzzle, hole: Size) -> Html {
+fn mend(place: Place, made: Puzzle, hole: Size) -> Html {
   answer = made.answer(hole)
   tag = svg.circle(origin, 3500)
   Html.join([
-    draw.sewn_patch(hole, made.patches[answer.patch].swatch.turned(answer.turn)),
+    draw.sewn_patch(place, hole, made.patches[answer.patch].swatch.turned(answer.turn)),
     svg.filled(tag, svg.white),
     svg.stroked(tag, 300),
     svg.text(svg.bold(letter(answer.patch)), Point { x: 0, y: 1500 }, 4200),
   ])
 }
 
-fn marked_patch(made: Puzzle, index: Size) -> Html {
+fn marked_patch(place: Place, made: Puzzle, index: Size) -> Html {
   patch = made.patches[index]
   (mark, remark) = match patch.flaw {
     some(flaw) => {
@@ -57,7 +58,7 @@ fn marked_patch(made: Puzzle, index: Size) -> Html {
   }
 
   Html.join([
-    draw.loose_patch(index, patch.swatch),
+    draw.loose_patch(place, index, patch.swatch),
     mark,
     svg.text("{svg.bold(letter(index))} {remark}", at(0, 17), 2900),
   ])

@@ -4,16 +4,23 @@ import ./draw
 import ./geometry { Point, at, mm }
 import ./level { hardest }
 import ./puzzle { Puzzle }
-import ./svg
+import ./svg { Place }
 
 const neck = at(91, 91)
 const columns = 3
 
 // What's drawn at each hole and for each patch is centered on the origin.
-pub data Page { title: Text, subtitle: Text, hint: Text, holes: List<Html>, patches: List<Html> }
+pub data Page {
+  place: Place,
+  title: Text,
+  subtitle: Text,
+  hint: Text,
+  holes: List<Html>,
+  patches: List<Html>,
+}
 
 pub fn Page.picture(self, made: Puzzle, seed: u64) -> Text {
-  var on_bear: List<Html> = [draw.whole_bear(made.bear)]
+  var on_bear: List<Html> = [draw.whole_bear(@place, made.bear)]
   for index, hole in made.holes { on_bear.push(svg.moved(hole.center, [@holes[index]])) }
 
   var contents: List<Html> = [svg.moved(neck, on_bear)]

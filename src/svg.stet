@@ -34,11 +34,20 @@ pub fn moved(to: Point, contents: [Html]) -> Html {
   "<g transform=\"translate({length(to.x)} {length(to.y)})\">{contents}</g>"
 }
 
-// The name and the index make an id, which has to be unique in the picture.
-pub fn clipped(name: Literal, index: Int, path: Str, contents: Html) -> Html {
-  """
-    <clipPath id="{name}-{index}"><path d="{path}"/></clipPath><g clip-path="url(#{name}-{index})">{contents}</g>
-    """
+// A picture is a file by itself, or the page with this number in a longer document.
+pub type Place = own_file | page(Int)
+
+// The name and the index have to be unique in the picture. The pages of a document share their ids,
+// so without the page's number, a browser would cut every bear to the first one's shape.
+pub fn clipped(place: Place, name: Literal, index: Int, path: Str, contents: Html) -> Html {
+  match place {
+    :own_file => """
+      <clipPath id="{name}-{index}"><path d="{path}"/></clipPath><g clip-path="url(#{name}-{index})">{contents}</g>
+      """
+    :page(number) => """
+      <clipPath id="page-{number}-{name}-{index}"><path d="{path}"/></clipPath><g clip-path="url(#page-{number}-{name}-{index})">{contents}</g>
+      """
+  }
 }
 
 pub fn filled(path: Str, fill: Color) -> Html { "<path d=\"{path}\" fill=\"{color(fill)}\"/>" }
@@ -76,3 +85,9 @@ pub fn circle(center: Point, radius: Int) -> Text {
 }
 
 expect [0, 24 * mm, -250, 12_345].map(n => length(n)) == ["0", "24", "-0.25", "12.345"]
+
+test "a clip has an id of its own on each page, and is used by that id" {
+  (place, id) = each((Place.own_file, "piece-3"), (Place.page(12), "page-12-piece-3"))
+  source = clipped(place, "piece", 3, "M0 0Z", "").into_text()
+  expect source.contains(" id=\"{id}\"") and source.contains("url(#{id})")
+}
