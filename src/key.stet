@@ -3,23 +3,37 @@ import markup
 import ./draw
 import ./edge { misfit, widest_break }
 import ./geometry { Point, Rect, Turn, at, mm, origin, undo }
+import ./lettering
 import ./page { Page, letter }
 import ./puzzle { Flaw, Puzzle }
+import ./seating { Seat }
 import ./svg { Place }
 import ./swatch { Swatch, half_side }
+import ./year { Week }
 
 pub fn picture(made: Puzzle, seed: u64) -> Text uses nothing {
-  answers =
-    List.filled_by(made.holes.size, hole => "{hole + 1} = {letter(made.answer(hole).patch)}")
+  layout(:own_file, made, []).picture(made, seed)
+}
+
+// The key to a child's sheet, as the page with this number in the class's document.
+pub fn named(seat: Seat, week: Week, number: Int) -> Html uses nothing {
+  // The name goes between the title and the answers.
+  name = lettering.name(seat.name, Point { x: 224 * mm, y: 20_700 }, 3500, page.name_room)
+  named_page = layout(:page(number), seat.puzzle, [name, page.week_label(week)])
+  svg.page(named_page.contents(seat.puzzle, seat.seed))
+}
+
+fn layout(place: Place, made: Puzzle, take heading: List<Html>) -> Page {
+  heading.push(page.subtitle(page.answers(made)))
   Page {
-    place: :own_file,
+    place,
     title: "The Mended Bear",
-    subtitle: answers.join(", "),
+    heading,
     hint: "A red bar marks a break, with the patch as printed or turned:"
       + "{turn_sign(1)} right,{turn_sign(2)} half turn,{turn_sign(3)} left.",
-    holes: List.filled_by(made.holes.size, hole => mend(:own_file, made, hole)),
-    patches: List.filled_by(made.patches.size, index => marked_patch(:own_file, made, index)),
-  }.picture(made, seed)
+    holes: List.filled_by(made.holes.size, hole => mend(place, made, hole)),
+    patches: List.filled_by(made.patches.size, index => marked_patch(place, made, index)),
+  }
 }
 
 // What a key's file holds while its sheet is being saved.

@@ -1,6 +1,8 @@
 // The proofs stop at the puzzle. These tests look at the pages that are drawn from it.
 import ./fabric { Fabric, Grain, Motif }
 import ./maker { make_puzzle }
+import ./roster
+import ./seating { seat_class }
 import ./sheet
 import /test/solver { check_pages, named_turn, rim, signs }
 import /test/viewer { Spot, View }
@@ -135,4 +137,17 @@ test "the key says what was done to each wrong patch" {
   }
 
   expect seen.size == 3
+}
+
+test "a child's key solves the child's sheet, and both have the name and the week" {
+  set_time_limit(120s)
+  (name, level) = each(("Ana", 1), ("W".repeat(30), 5))
+  seat = seat_class(roster.parse(name), 1206, level)[0]
+  (sheet_page, key_page) = (sheet.named(seat, 6, 1).into_text(), named(seat, 6, 2).into_text())
+  check_pages(sheet_page, key_page, 1206, level)
+  for view in [View(sheet_page), View(key_page)] {
+    for words in [name, "Week 6"] {
+      expect view.captions.count(caption => caption.words == words) == 1
+    }
+  }
 }

@@ -2,19 +2,37 @@
 import markup
 import ./draw
 import ./geometry { at, mm }
+import ./lettering
 import ./page { Page, letter }
 import ./puzzle { Puzzle }
+import ./seating { Seat }
 import ./svg { Place }
+import ./year { Week }
 
 pub fn picture(made: Puzzle, seed: u64) -> Text uses nothing {
+  layout(:own_file, made, [page.subtitle("Name " + "_".repeat(28))]).picture(made, seed)
+}
+
+// A child's own sheet, as the page with this number in the class's document.
+pub fn named(seat: Seat, week: Week, number: Int) -> Html uses nothing {
+  heading: List<Html> = [
+    svg.text("Name", at(178, 26), 4 * mm, :end),
+    lettering.name(seat.name, at(224, 26), 4 * mm, page.name_room),
+    svg.stroked(svg.polygon([at(181, 28), at(267, 28)]), 200),
+    page.week_label(week),
+  ]
+  svg.page(layout(:page(number), seat.puzzle, heading).contents(seat.puzzle, seat.seed))
+}
+
+fn layout(place: Place, made: Puzzle, take heading: List<Html>) -> Page {
   Page {
-    place: :own_file,
+    place,
     title: "Patch the Teddy Bear",
-    subtitle: "Name " + "_".repeat(28),
+    heading,
     hint: "Find the patch that continues the pattern in each hole. You may turn the patches.",
     holes: List.filled_by(made.holes.size, index => draw.hole(index + 1)),
-    patches: List.filled_by(made.patches.size, index => labeled_patch(:own_file, made, index)),
-  }.picture(made, seed)
+    patches: List.filled_by(made.patches.size, index => labeled_patch(place, made, index)),
+  }
 }
 
 fn labeled_patch(place: Place, made: Puzzle, index: Size) -> Html {

@@ -15,15 +15,19 @@ const page_height = 210 * mm
 const print_setup: Html = `<style>@page { size: landscape; margin: 0 }</style>`
 
 pub fn document(title: Str, contents: [Html]) -> Text {
+  picture("<title>{title}</title>\n{print_setup}\n", contents).xml() + "\n"
+}
+
+// A page to put in an HTML document.
+pub fn page(contents: [Html]) -> Html { picture("", contents) }
+
+fn picture(head: Html, contents: [Html]) -> Html {
   (width, height) = (length(page_width), length(page_height))
   paper = filled(rectangle(Rect { left: 0, top: 0, right: page_width, bottom: page_height }), white)
-  picture: Html = """
+  """
     <svg xmlns="http://www.w3.org/2000/svg" width="{width}mm" height="{height}mm" viewBox="0 0 {width} {height}" font-family="Verdana, DejaVu Sans, sans-serif">
-    <title>{title}</title>
-    {print_setup}
-    {paper}{contents}</svg>
+    {head}{paper}{contents}</svg>
     """
-  picture.xml() + "\n"
 }
 
 pub fn length(micrometers: Int) -> Text { "{F64(micrometers) / F64(mm)}" }
@@ -64,6 +68,14 @@ pub type Anchor = start | middle | end
 pub fn text(words: Html, at: Point, size: Int, anchor: Anchor = :middle) -> Html {
   """
     <text x="{length(at.x)}" y="{length(at.y)}" font-size="{length(size)}" text-anchor="{anchor.name}" fill="{ink}">{words}</text>
+    """
+}
+
+// Text that keeps every space. If it's given a width, it's narrowed or widened to just that.
+pub fn typed_text(words: Str, at: Point, size: Int, anchor: Anchor, width: Int?) -> Html {
+  forced = width.map(micrometers => length(micrometers))
+  """
+    <text x="{length(at.x)}" y="{length(at.y)}" font-size="{length(size)}" text-anchor="{anchor.name}" fill="{ink}" xml:space="preserve" textLength="{forced}" lengthAdjust="spacingAndGlyphs">{words}</text>
     """
 }
 

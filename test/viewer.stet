@@ -48,6 +48,7 @@ pub fn View.new(svg: Str) -> View {
       "g" => {
         matrix = transformed(group.matrix, attribute(tag, "transform"))
         clip = clips.get(attribute(tag, "clip-path")).map(shapes => Area { matrix, shapes })
+        if clip is none and tag.contains("clip-path") { panic("a clip isn't on its page") }
         groups.push(Group { matrix, clip: clip else group.clip })
       }
       "/g" => groups.truncate(groups.size - 1)
@@ -139,7 +140,7 @@ fn paper_size(tag: Str) -> Spot {
 // No letter is wider than the font's size, or reaches further from the baseline than this.
 fn text_box(tag: Str, words: Str) -> Shape {
   (x, y, size) = (number(tag, "x"), number(tag, "y"), number(tag, "font-size"))
-  width = size * F64(words.char_count())
+  width = attribute(tag, "textLength").to_float() else (size * F64(words.char_count()))
   left = match attribute(tag, "text-anchor") {
     "middle" => x - width / 2.0
     "end" => x - width
@@ -165,7 +166,7 @@ table known_attributes(element: Str) -> Str? {
   "clipPath" => "id"
   "g"        => "transform clip-path"
   "path"     => "d fill stroke stroke-width stroke-dasharray stroke-linecap"
-  "text"     => "x y font-size text-anchor fill"
+  "text"     => "x y font-size text-anchor fill xml:space textLength lengthAdjust"
   "tspan"    => "font-weight"
   else       => none
 }
