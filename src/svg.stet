@@ -12,7 +12,7 @@ const page_height = 210 * mm
 
 // Without this, a browser shrinks the page to fit inside the margins of upright paper. It names no
 // size of paper, so that the printer's own is used, and nothing has to be scaled to fit that.
-const print_setup: Html = `<style>@page { size: landscape; margin: 0 }</style>`
+pub const print_setup: Html = `<style>@page { size: landscape; margin: 0 }</style>`
 
 pub fn document(title: Str, contents: [Html]) -> Text {
   picture("<title>{title}</title>\n{print_setup}\n", contents).xml() + "\n"

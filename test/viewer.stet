@@ -78,6 +78,11 @@ pub fn View.new(svg: Str) -> View {
   view
 }
 
+// The pictures in an HTML document, in order.
+pub fn pages_of(html: Str) -> List<Text> {
+  html.split_text("<svg ").map(part => "<svg {part.cut_text("</svg>").0}</svg>")[1..]
+}
+
 fn Group.origin(self) -> Spot { Spot { x: @matrix[4], y: @matrix[5] } }
 
 fn View.add(edit self, group: Group, paint: Paint, take shapes: List<Shape>) {
