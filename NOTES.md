@@ -32,3 +32,4 @@
 - A list with no children is refused at line 1.
 - A name is shown whole, as typed, and clear of everything else. One that might not fit is drawn narrower, and never shorter. The page of answers has lettering of 3 mm or more, by its font size.
 - The exit code is 2 for a wrong command line, and 1 if a page can't be saved, or a list can't be read or is refused. A `class` that fails in those ways prints nothing on standard output, and leaves an earlier file as it was.
+- A class's file that's in place, but whose folder can't be synced, counts as saved. A line on standard error says that a power cut could undo it, and the exit code is 0.

@@ -1,9 +1,13 @@
 import cli
 import io
+import ./booklet
 import ./key
 import ./level { Level }
 import ./maker { make_puzzle }
+import ./page { answers }
 import ./puzzle { Puzzle }
+import ./roster
+import ./seating { seat_class }
 import ./sheet
 import ./year { Week }
 
@@ -13,6 +17,8 @@ type Command =
   | key(PageOptions)    // make the key to that sheet, which shows the mended bear
   // save a sheet and its key for each week, from easy to hard
   | year(folder: cli.File, YearOptions)
+  // save one week's sheets for a list of children, and their answers, as one HTML file
+  | class(list: cli.File, ClassOptions)
 
 data PageOptions {
   seed: u64,         // the number that chooses the bear
@@ -25,6 +31,14 @@ data YearOptions {
   weeks: Week = 36,  // how many weeks the year has
 }
 
+data ClassOptions {
+  seed: u64,         // the number that chooses the year's bears
+  week: Week,        // which week to make
+  weeks: Week = 36,  // how many weeks the year has
+  keys: Bool,        // add each child's key
+  out: cli.File,     // save the document here
+} where week <= weeks, "--week can't be more than --weeks"
+
 Command is cli.Cli
 
 PageOptions is cli.Cli {
@@ -33,9 +47,22 @@ PageOptions is cli.Cli {
 
 YearOptions is cli.Cli { seed as "-s --seed", weeks as "-w --weeks" }
 
+ClassOptions is cli.Cli {
+  seed as "-s --seed", weeks as "-w --weeks", out as "-o --out"
+}
+
 fn main() -> u8 {
   // So nothing in a teacher's folder is removed or renamed.
-  claim never uses files except [io.save, io.save_or_print, io.make_folders, io.lock, io.list_names]
+  claim never uses files except [
+    io.save,
+    io.save_or_print,
+    io.make_folders,
+    io.lock,
+    io.list_names,
+    io.read,
+    io.is_same_file,
+    io.stat,
+  ]
 
   command = cli.read<Command>("teddy") catch e { return cli.report(e) }
   run(command) catch e { return io.report(1, "teddy: {e}") }
@@ -47,6 +74,7 @@ fn run(command: Command) {
     :sheet(options) => write_page(options, sheet.picture)
     :key(options) => write_page(options, key.picture)
     :year(folder, options) => save_year(folder.path(), options)
+    :class(list, options) => save_class(list.path(), options)
   }
 }
 
@@ -86,5 +114,40 @@ fn point_out_later_weeks(folder: Path, weeks: Week) {
     io.print_error(
       "teddy: the folder also has pages for later weeks, which were left alone: {later}"
     )
+  }
+}
+
+type WouldReplaceList {}
+
+WouldReplaceList is Shown {
+  fn text(self) -> LogLine { "--out names the list itself, which would be lost" }
+}
+
+fn save_class(list: Path, options: ClassOptions) {
+  // Nothing is printed until the file is saved, and nothing is saved for a list that's refused.
+  claim before Console.print(_) { save_document returned _ }
+  claim before save_document(_, _) { roster.parse returned _ }
+
+  children = roster.parse(io.read(list))
+  out = options.out.path()
+  if io.is_same_file(list, out) { fail WouldReplaceList {} }
+
+  week = options.week
+  seats = seat_class(children, year.seed_in(week, options.seed), year.level_in(week, options.weeks))
+  save_document(out, booklet.document(seats, week, options.keys))
+  for seat in seats {
+    Console.print(
+      "{seat.name}: level {seat.puzzle.level}, seed {seat.seed}: {answers(seat.puzzle)}"
+    )
+  }
+}
+
+// A save's last step, which syncs the folder, can fail when the earlier file is already replaced.
+// That counts as saved, since a failure tells the teacher that the earlier file is still there.
+fn save_document(out: Path, document: Str) {
+  earlier = io.stat(out)
+  io.save(out, document) catch e {
+    if io.stat(out) == earlier or io.read(out) != document.bytes { fail e }
+    Log.line("teddy: the file was saved, but a power cut could undo that: {e}")
   }
 }
