@@ -8,7 +8,9 @@ import ./svg { Anchor }
 // Widths are in thousandths of the font's size.
 table Kind   | usual: Int | widest: Int {
   mark       | 50         | 1600
-  latin      | 620        | 1100
+  broad      | 950        | 1100
+  capital    | 700        | 1100
+  latin      | 570        | 1100
   alphabetic | 620        | 1600
   square     | 1050       | 1600
   phrase     | 3000       | 12_000
@@ -19,6 +21,8 @@ fn kind_of(c: Char) -> Kind {
   match Int(c) {
     _ if unicode.char_width(c) == 0 => :mark
     _ if unicode.char_width(c) == 2 => :square  // Chinese, Japanese, Korean and emoji
+    _ if c is 'M' | 'W' | 'm' | 'w' => :broad
+    _ if c is 'A'..='Z' => :capital
     0..=0x17f => :latin
     0x180..=0x7ff | 0x1e00..=0x1fff => :alphabetic  // More Latin, Greek, Cyrillic, Hebrew, Arabic
     // Long dashes, Javanese flourishes, whole Arabic phrases and cuneiform
@@ -45,7 +49,8 @@ test "a short name is left alone, and a long one gets a likely width that fits" 
   (typed, width) = each<(Text, Int?)>(
     ("Ana", none),
     ("W".repeat(19), none),
-    ("Maximiliana Featherstonehaugh", 71_920),
+    ("W".repeat(30), 84_000),
+    ("Maximiliana Featherstonehaugh", 69_680),
     ("美".repeat(30), 84_000),
     ("\u{fdfd}\u{fdfd}", 24_000),
   )

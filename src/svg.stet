@@ -71,11 +71,12 @@ pub fn text(words: Html, at: Point, size: Int, anchor: Anchor = :middle) -> Html
     """
 }
 
-// Text that keeps every space. If it's given a width, it's narrowed or widened to just that.
+// Text that keeps every space, and runs in its own script's direction. If it's given a width, it's
+// narrowed or widened to just that.
 pub fn typed_text(words: Str, at: Point, size: Int, anchor: Anchor, width: Int?) -> Html {
   forced = width.map(micrometers => length(micrometers))
   """
-    <text x="{length(at.x)}" y="{length(at.y)}" font-size="{length(size)}" text-anchor="{anchor.name}" fill="{ink}" xml:space="preserve" textLength="{forced}" lengthAdjust="spacingAndGlyphs">{words}</text>
+    <text x="{length(at.x)}" y="{length(at.y)}" font-size="{length(size)}" text-anchor="{anchor.name}" fill="{ink}" xml:space="preserve" unicode-bidi="plaintext" textLength="{forced}" lengthAdjust="spacingAndGlyphs">{words}</text>
     """
 }
 

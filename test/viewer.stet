@@ -171,7 +171,7 @@ table known_attributes(element: Str) -> Str? {
   "clipPath" => "id"
   "g"        => "transform clip-path"
   "path"     => "d fill stroke stroke-width stroke-dasharray stroke-linecap"
-  "text"     => "x y font-size text-anchor fill xml:space textLength lengthAdjust"
+  "text"     => "x y font-size text-anchor fill xml:space unicode-bidi textLength lengthAdjust"
   "tspan"    => "font-weight"
   else       => none
 }
