@@ -18,7 +18,7 @@ pub fn picture(made: Puzzle, seed: u64) -> Text uses nothing {
 // The key to a child's sheet, as the page with this number in the class's document.
 pub fn named(seat: Seat, week: Week, number: Int) -> Html uses nothing {
   // The name goes between the title and the answers.
-  name = lettering.name(seat.name, Point { x: 224 * mm, y: 20_700 }, 3500, page.name_room)
+  name = lettering.name(seat.name, Point { x: 224 * mm, y: 20_800 }, 3300, page.name_room)
   named_page = layout(:page(number), seat.puzzle, [name, page.week_label(week)])
   svg.page(named_page.contents(seat.puzzle, seat.seed))
 }

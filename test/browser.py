@@ -32,10 +32,14 @@ class Browser:
         self.process = subprocess.Popen(
             command, shell=True, stdin=subprocess.PIPE, stdout=subprocess.PIPE
         )
-        self.unread, self.session = b"", {}
+        self.unread, self.session = bytearray(), {}
         tab = self.call("Target.createTarget", url="about:blank")
         self.session = self.call("Target.attachToTarget", flatten=True, **tab)
         self.call("Page.enable")
+        self.call(
+            "Emulation.setDeviceMetricsOverride",
+            width=1200, height=900, deviceScaleFactor=1, mobile=False,
+        )
         return self
 
     def __exit__(self, *_):
@@ -44,7 +48,8 @@ class Browser:
 
     def wait_for(self, is_wanted):
         while True:
-            while b"\0" not in self.unread:
+            piece = self.unread
+            while b"\0" not in piece:
                 piece = self.process.stdout.read1()
                 if not piece:
                     sys.exit("Chromium stopped: " + Path("chromium.log").read_text())
@@ -69,28 +74,50 @@ class Browser:
             new Promise(done => document.readyState == "complete" ? done() : onload = done)
         """)
 
-    def boxes(self, selector):
+    def evaluate(self, expression, page=0):
+        """In the expression, `page` is the open file's picture with this index."""
+        return self.call("Runtime.evaluate", returnByValue=True, expression=f"""
+            (page => {expression})(document.querySelectorAll("svg")[{page}])
+        """)["result"]["value"]
+
+    def boxes(self, selector, page=0):
         """The box around each of these elements, in millimeters from the page's top left."""
-        found = self.call("Runtime.evaluate", returnByValue=True, expression=f"""
-            [...document.querySelectorAll({json.dumps(selector)})].map(element => {{
+        found = self.evaluate(f"""
+            [...page.querySelectorAll({json.dumps(selector)})].map(element => {{
                 const box = element.getBoundingClientRect()
+                const {{x, y}} = page.getBoundingClientRect()
                 const line = Number(element.getAttribute("stroke-width")) / 2
                 const mm = {MM_PER_INCH} / 96
                 return [
                     element.textContent || element.getAttribute("d").slice(0, 40),
                     Number(element.getAttribute("font-size")),
-                    box.left * mm - line, box.top * mm - line,
-                    box.right * mm + line, box.bottom * mm + line,
+                    (box.left - x) * mm - line, (box.top - y) * mm - line,
+                    (box.right - x) * mm + line, (box.bottom - y) * mm + line,
                 ]
             }})
-        """)["result"]["value"]
+        """, page)
         assert found, f"the page has no {selector}"
         return [Box(*values) for values in found]
+
+    def photograph(self, page=0):
+        """Returns a PNG of the page, once it has hidden its heading and moved it to the top."""
+        self.evaluate("""{
+            for (const heading of page.querySelectorAll(":scope > :is(text, [stroke])")) {
+                if (heading.getBBox().y < 30) heading.style.display = "none"
+            }
+            document.querySelectorAll("svg").forEach(other => other.style = "")
+            // Chromium rounds a file's own picture to whole pixels, so this takes 4 to a millimeter.
+            page.style = "position: fixed; left: 0; top: 0; width: 1116px; height: 840px"
+            return true
+        }""", page)
+        area = {"x": 0, "y": 0, "width": 1116, "height": 840, "scale": 1}
+        return self.call("Page.captureScreenshot", clip=area)["data"]
 
 
 def teddy(arguments, exit_code=0):
     run = subprocess.run([os.environ["PROGRAM"], *arguments.split()], capture_output=True)
     assert run.returncode == exit_code, run
+    return run.stdout.decode()
 
 
 def make_pages():
@@ -106,8 +133,8 @@ def make_pages():
     return [page for page in sorted(Path().glob("**/*.svg")) if page.is_file()]
 
 
-def printing_faults(browser):
-    """Prints the open page on each paper, with the settings that the print dialog begins with."""
+def printing_faults(browser, page_count=1):
+    """Prints the open file on each paper, with the settings that the print dialog begins with."""
     for paper, (short, long) in PAPERS.items():
         pdf = base64.b64decode(browser.call(
             "Page.printToPDF",
@@ -119,21 +146,27 @@ def printing_faults(browser):
             (round(float(width) * MM_PER_POINT), round(float(height) * MM_PER_POINT))
             for width, height in re.findall(rb"/MediaBox \[0 0 (\S+) (\S+)\]", pdf)
         ]
-        if sizes != [(round(long), round(short))]:
+        if sizes != [(round(long), round(short))] * page_count:
             yield f"on {paper} it prints as pages of {sizes} mm"
+            continue
 
         # The first matrix takes the printer's dots to points, and the second takes the SVG's units
         # to dots. Chromium rounds the page to whole pixels, which is worth 0.01 mm in 24.
-        drawing = zlib.decompress(re.search(rb"stream\n(.*?)\nendstream", pdf, re.S)[1])
-        dots, units = re.findall(rb"(\S+) 0 0 (\S+) \S+ \S+ cm", drawing)[:2]
-        hole = [24 * abs(float(a) * float(b)) * MM_PER_POINT for a, b in zip(dots, units)]
-        if any(abs(side - 24) > 0.02 for side in hole):
-            yield f"on {paper} a hole is {hole[0]:.2f} by {hole[1]:.2f} mm"
+        for number in re.findall(rb"/Contents (\d+) 0 R", pdf):
+            stream = re.search(rb"\n%s 0 obj.*?stream\n(.*?)\nendstream" % number, pdf, re.S)[1]
+            drawing = zlib.decompress(stream)[:1000]
+            dots, units = re.findall(rb"(\S+) 0 0 (\S+) (\S+) (\S+) cm", drawing)[:2]
+            hole = [24 * abs(float(a) * float(b)) * MM_PER_POINT for a, b in zip(dots[:2], units)]
+            if any(abs(side - 24) > 0.02 for side in hole):
+                yield f"on {paper} a hole is {hole[0]:.2f} by {hole[1]:.2f} mm"
+            if any(abs(float(offset)) > 1 for offset in units[2:]):
+                yield f"on {paper} a page starts {units[2:]} dots from the corner"
 
         # The outlines go around all the fabric.
-        for box in browser.boxes("text, [stroke]"):
-            if min(box.left, box.top, long - box.right, short - box.bottom) < UNPRINTABLE:
-                yield f"on {paper} it's cut off at {box}"
+        for page in range(page_count):
+            for box in browser.boxes("text, [stroke]", page):
+                if min(box.left, box.top, long - box.right, short - box.bottom) < UNPRINTABLE:
+                    yield f"on {paper} it's cut off at {box}"
 
 
 def gap(a, b):
@@ -152,6 +185,72 @@ def lettering_faults(browser):
                 yield f"{line} isn't clear of {other}"
 
 
+# Each is hard to show in its own way. The rest of a full class have ordinary names.
+NAMES = [
+    "W" * 30, "W" * 19, "@" * 19, "Œ" * 21, "Ǆ" * 30, "Ǆ" * 13, "‱" * 30, "‱" * 7, "😴" * 30,
+    "美" * 30, "\ufdfd" * 30, "i", "Zoë <b> & O'Neil", "</svg>&lt;", "Mary     Jo", "Mary Jo",
+    "Nguyễn Ẩn Ỵgjpq", "Zoe\u0308", "Александра Щербакова-Жукова", "שרה ב.", "\u202eAna",
+    "عبد الرحمن بن محمد آل سعود", "Maximiliana Featherstonehaugh",
+]
+
+
+def name_faults(browser, page, name):
+    """The name is there once, with all its spaces, and nothing at all comes near it."""
+    boxes = browser.boxes("text, [stroke]", page)
+    [shown] = [box for box in boxes if box.name == name]
+    for other in boxes:
+        if other is not shown and gap(shown, other) < 0.3:
+            yield f"{shown} isn't clear of {other}"
+
+    drawn = browser.evaluate(f"""
+        [...page.querySelectorAll("text")].find(text => text.textContent == {json.dumps(name)})
+            .getNumberOfChars()
+    """, page)
+    if drawn != len(name.encode("utf-16-le")) // 2:
+        yield f"only {drawn} characters of {name} are drawn"
+
+
+def class_faults(browser, names, has_keys):
+    """Makes a class's document, with the children at each level in turn, and looks at each page."""
+    Path("list.txt").write_text(
+        "".join(f"{name}, {5 - index % 5}\n" for index, name in enumerate(names)), "utf-8"
+    )
+    printed = teddy("class list.txt -s 3 --week 53 -w 53 -o week.html" + " --keys" * has_keys)
+    rows = re.findall(r"(.*): level (\d), seed (\d+): (.*)\n", printed)
+    assert [row[0] for row in rows] == names, printed
+
+    browser.open("week.html")
+    count = len(names)
+    yield from printing_faults(browser, count + 1 + count * has_keys)
+
+    # Under the heading and the four columns' titles, the page of answers has what was printed.
+    answers = browser.boxes("text", count)
+    if [box.name for box in answers[5:]] != [cell for row in rows for cell in row]:
+        yield "the page of answers isn't what was printed"
+    for index, box in enumerate(answers):
+        if box.font_size < 3 or any(gap(box, other) < 0.3 for other in answers[:index]):
+            yield f"{box} is too small, or isn't clear"
+
+    samples = {}  # A page of each level and the last, by the command that makes it alone.
+    for index, (name, level, seed, letters) in enumerate(rows):
+        yield from name_faults(browser, count, name)
+        for kind, page in [("sheet", index)] + [("key", count + 1 + index)] * has_keys:
+            yield from name_faults(browser, page, name)
+            words = [box.name for box in browser.boxes("text", page)]
+            if "Week 53" not in words or (letters in words) != (kind == "key"):
+                yield f"{name}'s {kind} says {words}"
+            if index < 5 or index == count - 1:
+                samples[f"{kind} -s {seed} -l {level}"] = page
+
+    # Pages share the document's ids and styles, so one could change how another is drawn.
+    photographs = {command: browser.photograph(page) for command, page in samples.items()}
+    for command, in_document in photographs.items():
+        teddy(f"{command} -o alone.svg")
+        browser.open("alone.svg")
+        if browser.photograph() != in_document:
+            yield f"the document doesn't draw what `{command}` does"
+
+
 def main():
     signal.alarm(300)
     faults = []
@@ -162,6 +261,10 @@ def main():
             faults += [f"{page}: {fault}" for fault in printing_faults(browser)]
             if "The Mended Bear" in page.read_text("utf-8"):
                 faults += [f"{page}: {fault}" for fault in lettering_faults(browser)]
+
+        full_class = NAMES + [f"Child {number}" for number in range(len(NAMES), 40)]
+        faults += class_faults(browser, full_class, has_keys=True)
+        faults += class_faults(browser, ["Ana"], has_keys=False)
     sys.exit("\n".join(faults) or 0)
 
 
