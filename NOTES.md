@@ -3,6 +3,7 @@
 ## Open questions
 1. Are "Ana" and "ana" the same name? For now they aren't. Two names are the same only if they match exactly, or differ just in whether an accent was typed as part of its letter.
 2. Should `class` save over its own list, if `--out` names it? For now it refuses, with exit code 1, since the list would be lost.
+3. Should a name be refused if it piles more accents on one letter than any language does? The ticket allows it, so for now it's drawn as typed. But the pile can reach the line above or below, and can't be shrunk to fit on a page of 3 mm lettering.
 
 ## Rules that must always hold
 1. Exactly one offered patch continues the pattern in each hole, even when the patches are turned. That means the four quarter turns, and no flipping.
@@ -30,6 +31,6 @@
 - A year that stops partway may leave one key as a page that says that it wasn't finished. Years that are saved in one folder at once take turns.
 - A name's characters are counted as Unicode code points, and the control characters are Unicode's (Cc), which include the tab. Any kind of space is ignored around a name or a level, but a tab is refused there. A line of only white space is blank.
 - A list with no children is refused at line 1.
-- A name is shown whole, as typed, and clear of everything else. One that might not fit is drawn narrower, and never shorter. The page of answers has lettering of 3 mm or more, by its font size.
+- A name is shown whole, as typed, and clear of everything else. One that might not fit is narrowed or widened to a width that does, and keeps its height. The page of answers has lettering of 3 mm or more, by its font size.
 - The exit code is 2 for a wrong command line, and 1 if a page can't be saved, or a list can't be read or is refused. A `class` that fails in those ways prints nothing on standard output, and leaves an earlier file as it was.
 - A class's file that's in place, but whose folder can't be synced, counts as saved. A line on standard error says that a power cut could undo it, and the exit code is 0.

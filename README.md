@@ -7,6 +7,7 @@ Build it with `stet release -o out/teddy`, and then:
     out/teddy sheet --seed 7 --level 3 > sheet.svg
     out/teddy key --seed 7 --level 3 --out key.svg
     out/teddy year bears --seed 2027 --weeks 36
+    out/teddy class list.txt --seed 2027 --week 18 --keys --out week.html
 
 `year` saves bears/sheet-01.svg, bears/key-01.svg and so on, from level 1 up to level 5. Every page shows its seed and level, so it can be made again. If the folder also has pages for later weeks, as from a longer year, they're left alone, and a line on standard error lists those weeks:
 
@@ -15,6 +16,21 @@ Build it with `stet release -o out/teddy`, and then:
 Print the pages from a browser, with its default settings, on A4 or US Letter. Each sets itself up as one landscape page at full size. Holes and patches are then 24 mm wide, and children can cut the patches out and try them. If you print in another way, choose landscape, full size and no margins, since shrinking a page shrinks its differences too.
 
 On the key, a wrong patch has a red bar, the name of its flaw, and a sign for how to turn it: ↱ is a quarter turn right (clockwise), ↻½ a half turn, and ↰ a quarter turn left. With no sign, it goes in as printed. Turn it that way and lay it in the hole of its color, and the pattern breaks at the bar.
+
+## A whole class
+`class` saves one week for a whole class as one HTML file, to print from a browser in one go. It has a sheet for each child, with the child's name and the week, and then one page of everyone's answers. With `--keys`, each child's key follows. `--seed` and `--weeks` are as for `year`.
+
+The list is UTF-8 text, with 1 to 40 children in seating order, one on each line:
+
+    Ana
+    Ben, +1
+    Cleo, 2
+
+A name has 1 to 30 characters, with no comma or control character, and can't be there twice. After a comma, `1` to `5` fixes the child's level, and `+1` to `+4` or `-1` to `-4` moves it from the week's, stopping at 1 and 5. Blank lines and spaces around either part are ignored. A list with anything else is refused, with the reason and the first bad line.
+
+The first child gets the week's seed. Each later child gets the seed before plus 100, as many times as it takes for the two sheets to have different letters at every hole number that both have. Once the file is saved, there's a line for each child, and `key` can make that child's key from the seed and the level:
+
+    Ana: level 3, seed 5257418: 1 = A, 2 = B, 3 = H
 
 ## Levels
 A wrong patch's *difference* is the widest break in the pattern that it leaves along the hole's edge, when it's turned to make that as narrow as it can be. A break only counts if it's in shade (light, medium or dark), and 1 mm deep on both sides of the edge. It ends at a corner, and wherever the bear's fabric changes shade, so breaks in a row count separately, and a patch that has them can look easier than its level. It's measured at every quarter of a millimeter, and a thin sliver of fabric can pass between those points. So a rare patch looks a little harder, or much easier, than its grade.
@@ -40,19 +56,28 @@ A wrong patch's *difference* is the widest break in the pattern that it leaves a
 - Each wrong patch has the flaw that's recorded for it. Stripes are never mirrored, and from level 3 a sheet has all three flaws.
 - The pattern crosses at least two sides of each hole, and no stripe or dot ends within 1 mm of its edge for more than 4 mm.
 
+**Proved of every class** (src/seating.stet):
+- Children who are next to each other in the list never have the same seed, nor the same patch as the answer at the same hole number. A patch that's copied from a neighbor never fits.
+- Each child's puzzle is the one that the search gives for that child's seed and level, as it does for `sheet` and `key`.
+- The children keep their order, and each gets the level that was read for them. The first has the week's seed, and every seed ends in the same two digits as that. Reading the list is only tested, apart from its having 1 to 40 children.
+
 **Also proved:**
 - Every hole has a wrong patch with a smaller difference than any wrong patch of any puzzle of a lower level.
 - The smallest difference that's worked out for a page is that of the closest wrong patch of any color in any hole, and is in the level's range.
 - Any two different shades are at least 60 of 255 apart when they're copied in gray.
 - A year starts at level 1 and never gets easier, and it ends at level 5 if it has more than one week.
-- All that the program does with files is to save them, and to make, lock and list folders, so it never removes one.
+- All that the program does with files is to read, look at and save them, and to make, lock and list folders, so it never removes one.
+- `class` saves nothing until its list is accepted, and prints nothing until it has tried to save. That it stops there if the save fails is only tested.
 
 **Where the proofs stop.** They're about the puzzle, and not the SVG that's drawn from it. They take a fabric's colors from `Swatch.dye_at`, and they say nothing about the fabric between the points where it's measured.
 
 **Only tested:**
-- That the pages show the puzzle. test/solver.stet reads both pages back, tries every patch in every hole, and compares what it finds with the key's answers, tags, turns, frames and red bars. It tries each bar at just the turn that the key names. It also checks that no line or lettering covers the millimeter on each side of an edge. The gate does this for over 200 sheets, with a small viewer of our own and not a printer.
+- That the pages show the puzzle. test/solver.stet reads both pages back, tries every patch in every hole, and compares what it finds with the key's answers, tags, turns, frames and red bars. It tries each bar at just the turn that the key names, and no other turn may get over 5 mm less of the edge wrong. It also checks that no line or lettering covers the millimeter on each side of an edge. The gate does this for over 200 sheets, with a small viewer of our own and not a printer.
 - That every kind of page prints as one landscape page at full size, with nothing within 5 mm of the paper's edge. test/browser.py has Chromium print them to PDF, so the gate needs Chromium and Python 3. No other browser has been tried.
 - That a key's lettering is clear of other lettering, patches, frames and bars, on seven keys as Chromium draws them in the fonts that it finds.
+- That a class's sheets and keys are drawn as `sheet` and `key` draw them. Chromium's pictures of 13 pages are compared exactly, apart from their headings. The page of answers is compared with what's printed.
+- That names are whole and clear of everything else, for a class of 40 with very wide names and several scripts, in the fonts that Chromium finds. A long name is narrowed to fit. A name that piles several accents on one letter can reach the line above or below.
+- That a child gets the first seed that will do, and that a `class` that fails leaves an earlier file as it was.
 - That the key names each flaw rightly, on one sheet.
 - That the search finds a puzzle, that the patches are shuffled and from level 3 turned, and that the holes differ in color and take in every pattern.
 - That a seed and a level still give the puzzle that they always did. The first release's checksums of 61 sheets are pinned, in src/sheet.tests and test/run.sh, and cover all but the line that sets a page up for printing.
