@@ -1,9 +1,7 @@
 # Notes
 
 ## Open questions
-1. Are "Ana" and "ana" the same name? For now they aren't. Two names are the same only if they match exactly, or differ just in whether an accent was typed as part of its letter.
-2. Should `class` save over its own list, if `--out` names it? For now it refuses, with exit code 1, since the list would be lost.
-3. Should a name be refused if it piles more accents on one letter than any language does? The ticket allows it, so for now it's drawn as typed. But the pile can reach the line above or below, and can't be shrunk to fit on a page of 3 mm lettering.
+None.
 
 ## Rules that must always hold
 1. Exactly one offered patch continues the pattern in each hole, even when the patches are turned. That means the four quarter turns, and no flipping.
@@ -17,6 +15,8 @@
 9. Children who are next to each other in a class's list never have the same seed, nor the same letter at the same hole number.
 10. What's printed or shown as a child's answers or key solves the sheet that has their name, as a browser draws it in the document.
 11. `key`, given the seed and level on a child's sheet, makes that sheet's key.
+12. The letter on a patch is the one under it, which the key and the answers use for that patch.
+13. `--letters` only adds tags to sheets. Without it, every page is byte for byte as it was before the option, until a ticket asks for a change.
 
 ## Other rules
 - Every bear has stripes, checks and spots. Each hole is in a different piece, of a different color, and every pattern gets a hole before any gets a second.
@@ -25,12 +25,15 @@
 - A striped patch is never mirrored, since it would fit again once it's turned.
 - From level 3, every sheet has a shifted patch, a mirrored one and one with another repeat. Levels 1 and 2 may lack a kind.
 - A red bar on the key marks a patch's widest break at the turn that looks best, which is the one that gets the least of its first millimeter wrong. No other turn gets over 5 mm less of the edge wrong, even if a stripe ends exactly on it. The bar may be wider than the patch's difference.
+- A patch's tag is 1.5 mm in from its top and left edges, since in the very corner it could hide the break that rule 2 promises. It has no outline, and its letter is 4 mm or more by its font size.
 - A seed is from 0 to 2^64 − 1, and gives a different bear at each level. A year has 1 to 53 weeks, and prints each week's level and seed.
 - Saving replaces a file of the same name, and leaves a folder's other files alone.
 - Only a name that's exactly sheet-NN.svg or key-NN.svg, with two digits and up to 53, counts as a later week's page. A year that fails reports only its failure. One that's saved but can't list its folder says so, and its exit code is 0.
 - A year that stops partway may leave one key as a page that says that it wasn't finished. Years that are saved in one folder at once take turns.
 - A name's characters are counted as Unicode code points, and the control characters are Unicode's (Cc), which include the tab. Any kind of space is ignored around a name or a level, but a tab is refused there. A line of only white space is blank.
+- Two names are the same only if they match exactly, or differ just in whether an accent was typed as part of its letter. So "Ana" and "ana" are different.
 - A list with no children is refused at line 1.
-- A name is shown whole, as typed, and clear of everything else. One that might not fit is narrowed or widened to a width that does, and keeps its height. The page of answers has lettering of 3 mm or more, by its font size.
+- A name is shown whole, as typed, and clear of everything else. One that might not fit is narrowed or widened to a width that does, and keeps its height. Only piled accents, which are drawn as typed too, can reach another line. The page of answers has lettering of 3 mm or more, by its font size.
+- `class` refuses an `--out` that names its own list, with exit code 1.
 - The exit code is 2 for a wrong command line, and 1 if a page can't be saved, or a list can't be read or is refused. A `class` that fails in those ways prints nothing on standard output, and leaves an earlier file as it was.
 - A class's file that's in place, but whose folder can't be synced, counts as saved. A line on standard error says that a power cut could undo it, and the exit code is 0.
