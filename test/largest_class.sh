@@ -11,3 +11,6 @@ seq -f '%030g, 5' 40 > list.txt
 # No line has the seed of the one above it, in field 5, or one of its letters, in 8, 11 and so on.
 awk '{ for (i = 5; i <= NF; i += 3) { if ($i == above[i]) exit 1; above[i] = $i } }' out ||
   { echo "neighbors share a seed or an answer: $(cat out)"; exit 1; }
+
+# The document may only change where a ticket asks for it.
+[ "$(cksum < week.html)" = '1194967233 8245367' ] || { echo "the document has changed"; exit 1; }

@@ -33,6 +33,10 @@ print_setup='<style>@page { size: landscape; margin: 0 }</style>'
 [ "$(grep -hvxF "$print_setup" class/bears/sheet-*.svg | cksum)" = '1466889799 4958007' ] ||
   { echo "the year's sheets have changed"; exit 1; }
 
+# The keys may only change where a ticket asks for it.
+[ "$(cat class/bears/key-*.svg | cksum)" = '1342633795 5210341' ] ||
+  { echo "the year's keys have changed"; exit 1; }
+
 # A shorter year points out the rest of that one, whatever else the folder has.
 touch "class/bears/$(printf 'not-utf8-\377')"
 expect_exit 0 "$PROGRAM" year class/bears --seed 1 --weeks 1
