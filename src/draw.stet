@@ -9,6 +9,15 @@ import ./swatch { Swatch, half_side, square }
 
 const border = 300
 
+// A patch's tag is set in from the corner, where it could hide the only break that a child can see.
+const tag = Rect { left: -10_500, top: -10_500, right: -4500, bottom: -4500 }
+
+// No point of a patch's first millimeter, where breaks are measured, is under its tag. Nor is
+// anything that's cut off.
+pub proof fn tag_leaves_the_edge_bare(point: Point) {
+  claim if tag.contains(point) { point.x.abs() < 11_000 and point.y.abs() < 11_000 }
+}
+
 pub fn whole_bear(place: Place, teddy: Bear) -> Html {
   pieces = List.filled_by(teddy.pieces.size, i => sewn_piece(place, i, teddy.pieces[i]))
   smile: Html = """
@@ -44,6 +53,12 @@ pub fn hole(number: Int) -> Html {
 pub fn loose_patch(place: Place, index: Int, patch: Swatch) -> Html {
   cutting_line = svg.stroked(svg.rectangle(Rect.around(origin, half_side + border / 2)), border)
   "{patch_cloth(place, "patch", index, patch)}{cutting_line}"
+}
+
+// A letter that stays on a loose patch once it's cut out, and shows which way up that was printed.
+pub fn letter_tag(letter: Str) -> Html {
+  baseline = Point { x: (tag.left + tag.right) / 2, y: tag.bottom - 1350 }
+  Html.join([svg.filled(svg.rectangle(tag), svg.white), svg.text(svg.bold(letter), baseline, 4500)])
 }
 
 // A patch that's stitched into the hole with this index, around the origin.

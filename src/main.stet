@@ -5,7 +5,6 @@ import ./key
 import ./level { Level }
 import ./maker { make_puzzle }
 import ./page { answers }
-import ./puzzle { Puzzle }
 import ./roster
 import ./seating { seat_class }
 import ./sheet
@@ -13,14 +12,21 @@ import ./year { Week }
 
 // Makes missing-patch puzzles for preschoolers, as SVG pages.
 type Command =
-  | sheet(PageOptions)  // make a sheet: a bear with holes, and patches to choose from
-  | key(PageOptions)    // make the key to that sheet, which shows the mended bear
+  | sheet(SheetOptions)  // make a sheet: a bear with holes, and patches to choose from
+  | key(KeyOptions)      // make the key to that sheet, which shows the mended bear
   // save a sheet and its key for each week, from easy to hard
   | year(folder: cli.File, YearOptions)
   // save one week's sheets for a list of children, and their answers, as one HTML file
   | class(list: cli.File, ClassOptions)
 
-data PageOptions {
+data SheetOptions {
+  seed: u64,         // the number that chooses the bear
+  level: Level = 1,  // from 1, with large differences, to 5, with small ones
+  letters: Bool,     // put each patch's letter on it too, for when it's cut out
+  out: cli.File?,    // save the page here, and don't print it
+}
+
+data KeyOptions {
   seed: u64,         // the number that chooses the bear
   level: Level = 1,  // from 1, with large differences, to 5, with small ones
   out: cli.File?,    // save the page here, and don't print it
@@ -41,7 +47,11 @@ data ClassOptions {
 
 Command is cli.Cli
 
-PageOptions is cli.Cli {
+SheetOptions is cli.Cli {
+  seed as "-s --seed", level as "-l --level", out as "-o --out"
+}
+
+KeyOptions is cli.Cli {
   seed as "-s --seed", level as "-l --level", out as "-o --out"
 }
 
@@ -71,15 +81,20 @@ fn main() -> u8 {
 
 fn run(command: Command) {
   match command {
-    :sheet(options) => write_page(options, sheet.picture)
-    :key(options) => write_page(options, key.picture)
+    :sheet(options) => write_sheet(options)
+    :key(options) => write_key(options)
     :year(folder, options) => save_year(folder.path(), options)
     :class(list, options) => save_class(list.path(), options)
   }
 }
 
-fn write_page(options: PageOptions, draw: fn(Puzzle, u64) -> Text) {
-  picture = draw(make_puzzle(options.seed, options.level), options.seed)
+fn write_sheet(options: SheetOptions) {
+  picture = sheet.picture(make_puzzle(options.seed, options.level), options.seed, options.letters)
+  io.save_or_print(options.out?.path(), add => add(picture))
+}
+
+fn write_key(options: KeyOptions) {
+  picture = key.picture(make_puzzle(options.seed, options.level), options.seed)
   io.save_or_print(options.out?.path(), add => add(picture))
 }
 

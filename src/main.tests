@@ -1,9 +1,12 @@
 // These tests run the real main on a simulated machine.
 import server/scenarios { CommandResult, check_concurrent, read_file, run_command, write_file }
 import /test/solver { check_pages }
+import /test/tags { check_tags }
 import /test/viewer { View, pages_of }
 
 fn with_tool(scene: fn()) { scenarios.run(main, autostart: false, scene) }
+
+fn saved_file(name: Str) -> Text { read_file(name) else panic("the file wasn't saved") }
 
 test "the seed and the level choose the sheet" with scenarios {
   with_tool(() => {
@@ -22,6 +25,25 @@ test "a sheet that's saved is the one that would be printed" with scenarios {
   })
 }
 
+test "with --letters, each patch has a tag, and the rest of the sheet is the same" with scenarios {
+  set_time_limit(120s)
+  (options, plain, letters) = each(
+    ("-s 1 --letters -o a.svg", "-s 1", "ABCDEF"),
+    ("--letters --seed 7 --level 5 --out a.svg", "-s 7 -l 5", "ABCDEFGHIJKLMNO"),
+  )
+  with_tool(() => {
+    expect run_command("sheet {options}") == CommandResult {}
+    check_tags(saved_file("a.svg"), run_command("sheet {plain}").stdout, letters)
+  })
+}
+
+test "a key doesn't take --letters, and isn't saved" with scenarios {
+  with_tool(() => {
+    expect run_command("key -s 7 -l 5 --letters -o k.svg").exit_code == 2
+    expect read_file("k.svg") is none
+  })
+}
+
 test "a wrong command line is refused" with scenarios {
   (arguments, complaint) = each(
     ("", "a command is needed"),
@@ -30,6 +52,7 @@ test "a wrong command line is refused" with scenarios {
     ("sheet -s bear", "--seed has to be an integer"),
     ("sheet -s 1 -l 0", "--level must be 1 to 5"),
     ("sheet -s 1 -l 6", "--level must be 1 to 5"),
+    ("key -s 7 -l 5 --letters", "unknown option --letters"),
     ("year -s 1", "too few arguments for FOLDER: expected 1"),
     ("year out -s 1 -w 0", "--weeks must be 1 to 53"),
     ("year out -s 1 -w 54", "--weeks must be 1 to 53"),

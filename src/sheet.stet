@@ -9,8 +9,9 @@ import ./seating { Seat }
 import ./svg { Place }
 import ./year { Week }
 
-pub fn picture(made: Puzzle, seed: u64) -> Text uses nothing {
-  layout(:own_file, made, [page.subtitle("Name " + "_".repeat(28))]).picture(made, seed)
+// With `has_tags`, each patch carries its letter, as well as having it underneath.
+pub fn picture(made: Puzzle, seed: u64, has_tags: Bool = false) -> Text uses nothing {
+  layout(:own_file, made, [page.subtitle("Name " + "_".repeat(28))], has_tags).picture(made, seed)
 }
 
 // A child's own sheet, as the page with this number in the class's document.
@@ -21,23 +22,27 @@ pub fn named(seat: Seat, week: Week, number: Int) -> Html uses nothing {
     svg.stroked(svg.polygon([at(181, 28), at(267, 28)]), 200),
     page.week_label(week),
   ]
-  svg.page(layout(:page(number), seat.puzzle, heading).contents(seat.puzzle, seat.seed))
+  svg.page(layout(:page(number), seat.puzzle, heading, false).contents(seat.puzzle, seat.seed))
 }
 
-fn layout(place: Place, made: Puzzle, take heading: List<Html>) -> Page {
+fn layout(place: Place, made: Puzzle, take heading: List<Html>, has_tags: Bool) -> Page {
   Page {
     place,
     title: "Patch the Teddy Bear",
     heading,
     hint: "Find the patch that continues the pattern in each hole. You may turn the patches.",
     holes: List.filled_by(made.holes.size, index => draw.hole(index + 1)),
-    patches: List.filled_by(made.patches.size, index => labeled_patch(place, made, index)),
+    patches: List.filled_by(
+      made.patches.size,
+      index => labeled_patch(place, made, index, has_tags),
+    ),
   }
 }
 
-fn labeled_patch(place: Place, made: Puzzle, index: Size) -> Html {
+fn labeled_patch(place: Place, made: Puzzle, index: Size, has_tags: Bool) -> Html {
   Html.join([
     draw.loose_patch(place, index, made.patches[index].swatch),
+    if has_tags { draw.letter_tag(letter(index)) } else { "" },
     svg.text(svg.bold(letter(index)), at(0, 17), 4500),
   ])
 }
