@@ -20,9 +20,13 @@ const style: Html = """
   </style>
   """
 
-pub fn document(seats: [Seat], week: Week, has_keys: Bool) -> Text uses nothing {
+pub fn document(seats: [Seat], week: Week, has_keys: Bool, has_tags: Bool = false) -> Text
+    uses nothing {
   var pages = List<Html>()
-  for seat in seats { pages.push(sheet.named(seat, week, pages.size + 1)) }
+  for seat in seats {
+    pages.push(sheet.named(seat, week, pages.size + 1, has_tags))
+  }
+
   pages.push(answer_page(seats, week))
   if has_keys {
     for seat in seats { pages.push(key.named(seat, week, pages.size + 1)) }

@@ -11,6 +11,7 @@ import ./sheet
 import ./year { Week }
 
 // Makes missing-patch puzzles for preschoolers, as SVG pages.
+// With --letters, sheet, year and class put each patch's letter on it too.
 type Command =
   | sheet(SheetOptions)  // make a sheet: a bear with holes, and patches to choose from
   | key(KeyOptions)      // make the key to that sheet, which shows the mended bear
@@ -35,6 +36,7 @@ data KeyOptions {
 data YearOptions {
   seed: u64,         // the number that chooses the year's bears
   weeks: Week = 36,  // how many weeks the year has
+  letters: Bool,     // put each patch's letter on it too, for when it's cut out
 }
 
 data ClassOptions {
@@ -42,6 +44,7 @@ data ClassOptions {
   week: Week,        // which week to make
   weeks: Week = 36,  // how many weeks the year has
   keys: Bool,        // add each child's key
+  letters: Bool,     // put each patch's letter on it too, for when it's cut out
   out: cli.File,     // save the document here
 } where week <= weeks, "--week can't be more than --weeks"
 
@@ -108,7 +111,7 @@ fn save_year(folder: Path, options: YearOptions) {
 
     // An earlier year's key goes first, so that it's never beside the new sheet, even if we stop.
     io.save(key_file, key.unfinished())
-    io.save("{folder}/{year.sheet_name(week)}", sheet.picture(made, seed))
+    io.save("{folder}/{year.sheet_name(week)}", sheet.picture(made, seed, options.letters))
     io.save(key_file, key.picture(made, seed))
     Console.print("week {week}: level {made.level}, seed {seed}")
   }
@@ -149,7 +152,10 @@ fn save_class(list: Path, options: ClassOptions) {
 
   week = options.week
   seats = seat_class(children, year.seed_in(week, options.seed), year.level_in(week, options.weeks))
-  save_document(out, booklet.document(seats, week, options.keys))
+  save_document(
+    out,
+    booklet.document(seats, week, has_keys: options.keys, has_tags: options.letters),
+  )
   for seat in seats {
     Console.print(
       "{seat.name}: level {seat.puzzle.level}, seed {seat.seed}: {answers(seat.puzzle)}"

@@ -100,6 +100,20 @@ test "each page of a year can be made again from its seed and level" with scenar
   })
 }
 
+test "with --letters, a year's sheets have tags, and the rest is the same" with scenarios {
+  set_time_limit(120s)
+  with_tool(() => {
+    printed = "week 1: level 1, seed 1021701\nweek 2: level 5, seed 1021702\n"
+    expect run_command("year bears -s 2 -w 2 --letters") == CommandResult { stdout: printed }
+    expect run_command("year plain -s 2 -w 2") == CommandResult { stdout: printed }
+    for (week, letters) in [("01", "ABCDEF"), ("02", "ABCDEFGHIJKLMNO")] {
+      (sheet_name, key_name) = ("sheet-{week}.svg", "key-{week}.svg")
+      check_tags(saved_file("bears/{sheet_name}"), saved_file("plain/{sheet_name}"), letters)
+      expect saved_file("bears/{key_name}") == saved_file("plain/{key_name}")
+    }
+  })
+}
+
 test "saving replaces a page of the same name, and leaves other files alone" with scenarios {
   with_tool(() => {
     for name in ["sheet-01.svg", "key-01.svg", "sheet-02.svg", "notes.txt", "bear.svg"] {
@@ -308,6 +322,36 @@ test "with --keys, each child's key follows, and solves that child's sheet" with
   })
 }
 
+test "with --letters, a class's sheets have tags, and the rest is the same" with scenarios {
+  set_time_limit(120s)
+  with_tool(() => {
+    (list, options) = ("Ana\nBen, 4\n", "-s 1 --week 1 --keys -o week.html")
+    lines: List<Text> = [
+      "Ana: level 1, seed 7029201: 1 = B, 2 = F",
+      "Ben: level 4, seed 7029301: 1 = I, 2 = G, 3 = D, 4 = H",
+    ]
+    tagged = class_pages(list, "{options} --letters", lines)
+    plain = class_pages(list, options, lines)
+    expect tagged.size == 5 and tagged[2..] == plain[2..]
+    check_tags(tagged[0], plain[0], "ABCDEF")
+    check_tags(tagged[1], plain[1], "ABCDEFGHIJKL")
+  })
+}
+
+test "Ana and ana are two children, whose sheets have no tags unless asked for" with scenarios {
+  set_time_limit(120s)
+  with_tool(() => {
+    pages = class_pages("Ana, +1\nana, -1\n", "-s 2 --week 18 -o week.html", [
+      "Ana: level 4, seed 1021718: 1 = A, 2 = D, 3 = B, 4 = E",
+      "ana: level 2, seed 1021918: 1 = C, 2 = B, 3 = A",
+    ])
+    expect pages.size == 3
+    for picture in pages[..2] {
+      expect View(picture).captions.count(caption => caption.words == "A") == 1
+    }
+  })
+}
+
 test "a list that's refused names its first bad line, and nothing is saved" with scenarios {
   (list, complaint) = each<(Text, Text)>(
     ("Ana\nBen\n\n Ana , 2\nCleo, 6\n", "line 4: that name is already in the list"),
@@ -332,6 +376,7 @@ test "a class that can't be read or saved prints nothing, and changes no file" w
     ("lost.txt", "taken/note.txt", "\"lost.txt\": no such file or folder"),
     ("list.txt", "taken", "\"taken\": it's a folder"),
     ("list.txt", "./list.txt", "--out names the list itself, which would be lost"),
+    ("list.txt --letters", "list.txt", "--out names the list itself, which would be lost"),
   )
   with_tool(() => {
     write_file("list.txt", "Ana\nBen\nCleo\nDev\n")

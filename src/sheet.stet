@@ -15,14 +15,14 @@ pub fn picture(made: Puzzle, seed: u64, has_tags: Bool = false) -> Text uses not
 }
 
 // A child's own sheet, as the page with this number in the class's document.
-pub fn named(seat: Seat, week: Week, number: Int) -> Html uses nothing {
+pub fn named(seat: Seat, week: Week, number: Int, has_tags: Bool = false) -> Html uses nothing {
   heading: List<Html> = [
     svg.text("Name", at(178, 26), 4 * mm, :end),
     lettering.name(seat.name, at(224, 26), 4 * mm, page.name_room),
     svg.stroked(svg.polygon([at(181, 28), at(267, 28)]), 200),
     page.week_label(week),
   ]
-  svg.page(layout(:page(number), seat.puzzle, heading, false).contents(seat.puzzle, seat.seed))
+  svg.page(layout(:page(number), seat.puzzle, heading, has_tags).contents(seat.puzzle, seat.seed))
 }
 
 fn layout(place: Place, made: Puzzle, take heading: List<Html>, has_tags: Bool) -> Page {

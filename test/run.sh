@@ -52,3 +52,8 @@ expect_text err --level
 
 expect_exit 0 "$PROGRAM" --help
 expect_text out usage
+expect_text out --letters
+for command in sheet year class; do
+  expect_exit 0 "$PROGRAM" "$command" --help
+  expect_text out --letters
+done
