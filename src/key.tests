@@ -31,6 +31,13 @@ test "trying every patch of a printed sheet every way round finds the key's answ
   check_pages(sheet.picture(made, seed), picture(made, seed), seed, level)
 }
 
+test "a sheet with tags has the same answers, and every wrong patch still shows its break" {
+  set_time_limit(120s)
+  level = each(1..=5)
+  made = make_puzzle(11, level)
+  check_pages(sheet.picture(made, 11, has_tags: true), picture(made, 11), 11, level, has_tags: true)
+}
+
 // In the first two, a pair of borders crosses a hole's edge 0.2 mm apart. In the third, one lay
 // exactly on a sample.
 test "slanting borders don't mislead the solver" {

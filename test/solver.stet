@@ -36,7 +36,7 @@ const flaws = ["shifted", "mirrored", "other repeat"]
 // The patch that mends a hole, and each quarter turn that makes it fit.
 data Solution { hole: Text, patch: Text, turns: List<Int> }
 
-pub fn check_pages(sheet_text: Str, key_text: Str, seed: u64, level: Int) {
+pub fn check_pages(sheet_text: Str, key_text: Str, seed: u64, level: Int, has_tags: Bool = false) {
   grade = grades[level - 1]
   (sheet, key) = (View(sheet_text), View(key_text))
   numbers = List.filled_by(grade.holes, index => "{index + 1}")
@@ -53,11 +53,11 @@ pub fn check_pages(sheet_text: Str, key_text: Str, seed: u64, level: Int) {
 
   answers = solutions.map(found => "{found.hole} = {found.patch}").join(", ")
   ensure(key.captions.any(caption => caption.words == answers), "the key doesn't say {answers}")
-  for found in solutions { check_mend(sheet, key, found) }
+  for found in solutions { check_mend(sheet, key, found, has_tags) }
   mends = numbers.map(hole => first_millimeter(key, center_of(sheet, hole)))
   for name in letters {
     is_true = solutions.any(found => found.patch == name)
-    check_offer(sheet, key, name, is_true)
+    check_offer(sheet, key, name, is_true, has_tags)
     if not is_true { check_bar(key, name, mends) }
   }
 
@@ -86,7 +86,7 @@ fn solve(sheet: View, hole: Str, letters: [Text], patch_rims: [List<Int>], least
 }
 
 // The key has to tag the hole with the patch that fits, say how to turn that, and sew it in.
-fn check_mend(sheet: View, key: View, found: Solution) {
+fn check_mend(sheet: View, key: View, found: Solution, has_tags: Bool) {
   Solution { hole, patch, turns } = found
   center = center_of(sheet, hole)
   ensure(key.captions_at(center) == [patch], "hole {hole} isn't tagged {patch}")
@@ -96,8 +96,9 @@ fn check_mend(sheet: View, key: View, found: Solution) {
   turn = advised else fail Fault { what: "the key says {remarks}, but the turn is one of {turns}" }
 
   // Neither coordinate of a sample may be a whole micrometer, nor their sum or difference, or it
-  // could lie exactly on a stripe's border, where rounding picks the color.
-  for reach in [inside_edge, 6.0001] {
+  // could lie exactly on a stripe's border, where rounding picks the color. The inner ring
+  // would cross a patch's tag, so it then passes just inside that.
+  for reach in [inside_edge, if has_tags { 4.4001 } else { 6.0001 }] {
     sewn = ring(sheet, hole, reach).map(spot => key.color_at(spot))
     ensure(sewn == turned(rim(sheet, patch, reach), turn), "hole {hole} isn't mended with {patch}")
   }
@@ -105,7 +106,7 @@ fn check_mend(sheet: View, key: View, found: Solution) {
 
 // The key shows the sheet's patch, with a frame if it's true and a red bar if it isn't. The sheet
 // has neither, and no remark, which would give the answer away.
-fn check_offer(sheet: View, key: View, patch: Str, is_true: Bool) {
+fn check_offer(sheet: View, key: View, patch: Str, is_true: Bool, has_tags: Bool) {
   center = center_of(sheet, patch)
   is_same = center_of(key, patch) == center
     and rim(key, patch, inside_edge) == rim(sheet, patch, inside_edge)
@@ -115,7 +116,7 @@ fn check_offer(sheet: View, key: View, patch: Str, is_true: Bool) {
   ensure(around.all(spot => key.has_ink_at(spot)) == is_true, "the frame at {patch} is wrong")
   ensure(around.any(spot => key.color_at(spot) == red) != is_true, "the bar at {patch} is wrong")
 
-  is_unmarked = sheet.captions_at(center) == [patch]
+  is_unmarked = sheet.captions_at(center) == List.filled(if has_tags { 2 } else { 1 }, "{patch}")
     and around.all(spot => sheet.color_at(spot) == white and not sheet.has_ink_at(spot))
   ensure(is_unmarked, "the sheet marks {patch}")
 }
