@@ -123,6 +123,7 @@ def teddy(arguments, exit_code=0):
 def make_pages():
     """Every kind of page that the program makes, at every level."""
     teddy("sheet -s 7 -l 5 -o bear.svg")
+    teddy("sheet -s 7 -l 5 --letters -o tagged.svg")
     teddy("key -s 6 -l 5 -o key.svg")
     teddy(f"key -s {2**64 - 1} -l 5 -o longest-footer.svg")
     teddy("year bears -s 1 -w 5")
@@ -185,6 +186,35 @@ def lettering_faults(browser):
                 yield f"{line} isn't clear of {other}"
 
 
+def tag_faults(browser, letters, page=0):
+    """Each patch has the letter that's under it on a white tag, 1.5 mm in from its top left."""
+    offer = "svg > g:not(:first-of-type) > "
+    cuts = browser.boxes(offer + "[stroke]", page)  # A cutting line is 0.3 mm wide, and outside.
+    tags = browser.boxes(offer + "[fill='#ffffff']", page)
+    lines = browser.boxes(offer + "text", page)
+    patches = zip(letters, cuts, tags, lines[::2], lines[1::2], strict=True)
+    for letter, cut, tag, on, under in patches:
+        sides = [tag.left - cut.left, tag.top - cut.top, tag.right - cut.left, tag.bottom - cut.top]
+        if [round(side, 1) for side in sides] != [1.8, 1.8, 7.8, 7.8]:
+            yield f"{letter}'s tag is at {sides}"
+        if not (on.name == under.name == letter and 0 < under.top - cut.bottom < 2):
+            yield f"{letter} has {on} on it and {under} under it"
+        overhang = max(
+            tag.left - on.left, tag.top - on.top, on.right - tag.right, on.bottom - tag.bottom
+        )
+        if on.font_size < 4 or overhang > 0:
+            yield f"{on} is too small, or isn't inside {tag}"
+
+    looks = browser.evaluate(f"""
+        [...page.querySelectorAll("{offer}text > tspan")].map(letter => {{
+            const {{a, b, c, d}} = letter.getCTM(), {{fontWeight, fill}} = getComputedStyle(letter)
+            return [a > 0 && d > 0 && b == 0 && c == 0, fontWeight, fill]
+        }})
+    """, page)
+    if looks != [[True, "700", "rgb(74, 50, 38)"]] * len(lines):
+        yield f"the letters aren't all upright, bold and dark: {looks}"
+
+
 # Each is hard to show in its own way. The rest of a full class have ordinary names.
 NAMES = [
     "W" * 30, "W" * 19, "@" * 19, "Œ" * 21, "Ǆ" * 30, "Ǆ" * 13, "‱" * 30, "‱" * 7, "😴" * 30,
@@ -210,12 +240,14 @@ def name_faults(browser, page, name):
         yield f"only {drawn} characters of {name} are drawn"
 
 
-def class_faults(browser, names, has_keys):
+def class_faults(browser, names, has_keys, has_tags=False):
     """Makes a class's document, with the children at each level in turn, and looks at each page."""
     Path("list.txt").write_text(
         "".join(f"{name}, {5 - index % 5}\n" for index, name in enumerate(names)), "utf-8"
     )
-    printed = teddy("class list.txt -s 3 --week 53 -w 53 -o week.html" + " --keys" * has_keys)
+    tagging = " --letters" * has_tags
+    options = " --keys" * has_keys + tagging
+    printed = teddy("class list.txt -s 3 --week 53 -w 53 -o week.html" + options)
     rows = re.findall(r"(.*): level (\d), seed (\d+): (.*)\n", printed)
     assert [row[0] for row in rows] == names, printed
 
@@ -234,13 +266,15 @@ def class_faults(browser, names, has_keys):
     samples = {}  # A page of each level and the last, by the command that makes it alone.
     for index, (name, level, seed, letters) in enumerate(rows):
         yield from name_faults(browser, count, name)
+        if has_tags:
+            yield from tag_faults(browser, "ABCDEFGHIJKLMNO"[:3 * letters.count("=")], index)
         for kind, page in [("sheet", index)] + [("key", count + 1 + index)] * has_keys:
             yield from name_faults(browser, page, name)
             words = [box.name for box in browser.boxes("text", page)]
             if "Week 53" not in words or (letters in words) != (kind == "key"):
                 yield f"{name}'s {kind} says {words}"
             if index < 5 or index == count - 1:
-                samples[f"{kind} -s {seed} -l {level}"] = page
+                samples[f"{kind} -s {seed} -l {level}" + tagging * (kind == "sheet")] = page
 
     # Pages share the document's ids and styles, so one could change how another is drawn.
     photographs = {command: browser.photograph(page) for command, page in samples.items()}
@@ -262,9 +296,13 @@ def main():
             if "The Mended Bear" in page.read_text("utf-8"):
                 faults += [f"{page}: {fault}" for fault in lettering_faults(browser)]
 
+        browser.open("tagged.svg")
+        faults += tag_faults(browser, "ABCDEFGHIJKLMNO")
+
         full_class = NAMES + [f"Child {number}" for number in range(len(NAMES), 40)]
         faults += class_faults(browser, full_class, has_keys=True)
         faults += class_faults(browser, ["Ana"], has_keys=False)
+        faults += class_faults(browser, ["Ana", "Ben"], has_keys=True, has_tags=True)
     sys.exit("\n".join(faults) or 0)
 
 

@@ -14,3 +14,10 @@ awk '{ for (i = 5; i <= NF; i += 3) { if ($i == above[i]) exit 1; above[i] = $i 
 
 # The document may only change where a ticket asks for it.
 [ "$(cksum < week.html)" = '1194967233 8245367' ] || { echo "the document has changed"; exit 1; }
+
+# With --letters, each of the sheets' 600 patches gains a tag, and nothing else changes.
+"$PROGRAM" class list.txt -s 18446744073709551615 --week 53 -w 53 --keys --letters -o tagged.html |
+  cmp - out
+tag='<path d="M-10.5 -10.5H-4.5V-4.5H-10.5Z" fill="#ffffff"/><text[^>]*><tspan[^>]*>[A-O]</tspan></text>'
+[ "$(grep -o "$tag" tagged.html | wc -l)" -eq 600 ]
+sed "s|$tag||g" tagged.html | cmp - week.html
