@@ -5,6 +5,7 @@ Makes missing-patch puzzles for preschoolers. From a seed it sews a bear out of 
 Build it with `stet release -o out/teddy`, and then:
 
     out/teddy sheet --seed 7 --level 3 > sheet.svg
+    out/teddy sheet --seed 7 --level 3 --letters > tagged.svg
     out/teddy key --seed 7 --level 3 --out key.svg
     out/teddy year bears --seed 2027 --weeks 36
     out/teddy class list.txt --seed 2027 --week 18 --keys --out week.html
@@ -17,6 +18,11 @@ Print the pages from a browser, with its default settings, on A4 or US Letter. E
 
 On the key, a wrong patch has a red bar, the name of its flaw, and a sign for how to turn it: ↱ is a quarter turn right (clockwise), ↻½ a half turn, and ↰ a quarter turn left. With no sign, it goes in as printed. Turn it that way and lay it in the hole of its color, and the pattern breaks at the bar.
 
+## Letters on the patches
+The letters under the patches are lost once the patches are cut out. With `--letters`, which `sheet`, `year` and `class` take, each patch also carries its own letter, on a white tag 6 mm square. The tag is at the top left as printed, so it shows which way up to hold a patch before turning it as the key says. It's set 1.5 mm in from the edges, to leave the fabric that a child has to compare.
+
+The puzzle, the keys and the answers are the same with or without it, so `key` doesn't take it.
+
 ## A whole class
 `class` saves one week for a whole class as one HTML file, to print from a browser in one go. It has a sheet for each child, with the child's name and the week, and then one page of everyone's answers. With `--keys`, each child's key follows. `--seed` and `--weeks` are as for `year`.
 
@@ -26,7 +32,7 @@ The list is UTF-8 text, with 1 to 40 children in seating order, one on each line
     Ben, +1
     Cleo, 2
 
-A name has 1 to 30 characters, with no comma or control character, and can't be there twice. After a comma, `1` to `5` fixes the child's level, and `+1` to `+4` or `-1` to `-4` moves it from the week's, stopping at 1 and 5. Blank lines and spaces around either part are ignored. A list with anything else is refused, with the reason and the first bad line.
+A name has 1 to 30 characters, with no comma or control character, and can't be there twice, though "Ana" and "ana" are different names. After a comma, `1` to `5` fixes the child's level, and `+1` to `+4` or `-1` to `-4` moves it from the week's, stopping at 1 and 5. Blank lines and spaces around either part are ignored. A list with anything else is refused, with the reason and the first bad line.
 
 The first child gets the week's seed. Each later child gets the seed before plus 100, as many times as it takes for the two sheets to have different letters at every hole number that both have. Once the file is saved, there's a line for each child, and `key` can make that child's key from the seed and the level:
 
@@ -65,6 +71,7 @@ A wrong patch's *difference* is the widest break in the pattern that it leaves a
 - Every hole has a wrong patch with a smaller difference than any wrong patch of any puzzle of a lower level.
 - The smallest difference that's worked out for a page is that of the closest wrong patch of any color in any hole, and is in the level's range.
 - Any two different shades are at least 60 of 255 apart when they're copied in gray.
+- The square that's set aside for a tag is inside its patch, and clear of the first millimeter, where breaks are measured. That the tag is drawn there is only tested.
 - A year starts at level 1 and never gets easier, and it ends at level 5 if it has more than one week.
 - All that the program does with files is to read, look at and save them, and to make, lock and list folders, so it never removes one.
 - `class` saves nothing until its list is accepted, and prints nothing until it has tried to save. That it stops there if the save fails is only tested.
@@ -72,15 +79,16 @@ A wrong patch's *difference* is the widest break in the pattern that it leaves a
 **Where the proofs stop.** They're about the puzzle, and not the SVG that's drawn from it. They take a fabric's colors from `Swatch.dye_at`, and they say nothing about the fabric between the points where it's measured.
 
 **Only tested:**
-- That the pages show the puzzle. test/solver.stet reads both pages back, tries every patch in every hole, and compares what it finds with the key's answers, tags, turns, frames and red bars. It tries each bar at just the turn that the key names, and no other turn may get over 5 mm less of the edge wrong. It also checks that no line or lettering covers the millimeter on each side of an edge. The gate does this for over 200 sheets, with a small viewer of our own and not a printer.
+- That the pages show the puzzle. test/solver.stet reads both pages back, tries every patch in every hole, and compares what it finds with the key's answers, tags, turns, frames and red bars. It tries each bar at just the turn that the key names, and no other turn may get over 5 mm less of the edge wrong. It also checks that no line or lettering covers the millimeter on each side of an edge. The gate does this for over 250 sheets, over 50 of them with `--letters`, with a small viewer of our own and not a printer.
 - That every kind of page prints as one landscape page at full size, with nothing within 5 mm of the paper's edge. test/browser.py has Chromium print them to PDF, so the gate needs Chromium and Python 3. No other browser has been tried.
 - That a key's lettering is clear of other lettering, patches, frames and bars, on seven keys as Chromium draws them in the fonts that it finds.
-- That a class's sheets and keys are drawn as `sheet` and `key` draw them. Chromium's pictures of 13 pages are compared exactly, apart from their headings. The page of answers is compared with what's printed.
+- That `--letters` gives every patch the letter that's under it, and changes nothing else. With its tags taken out, the largest class's document is byte for byte the one without them. In Chromium, the letters A to O are upright, bold and inside their tags.
+- That a class's sheets and keys are drawn as `sheet` and `key` draw them. Chromium's pictures of 17 pages are compared exactly, apart from their headings. The page of answers is compared with what's printed.
 - That names are whole and clear of everything else, for a class of 40 with very wide names and several scripts, in the fonts that Chromium finds. A long name is narrowed to fit. A name that piles several accents on one letter can reach the line above or below.
 - That a child gets the first seed that will do, and that a `class` that fails leaves an earlier file as it was.
 - That the key names each flaw rightly, on one sheet.
 - That the search finds a puzzle, that the patches are shuffled and from level 3 turned, and that the holes differ in color and take in every pattern.
-- That a seed and a level still give the puzzle that they always did. The first release's checksums of 61 sheets are pinned, in src/sheet.tests and test/run.sh, and cover all but the line that sets a page up for printing.
+- That a seed and a level still give the puzzle that they always did. The first release's checksums of 61 sheets are pinned, in src/sheet.tests and test/run.sh, and cover all but the line that sets a page up for printing. So are those of 53 keys and the largest class, from before `--letters`.
 - That saving replaces only the pages that it names, and that `year` leaves no sheet beside another's key, even if it's stopped or run twice at once.
 - That `year` lists just the later weeks that its folder has pages for.
 
