@@ -54,29 +54,32 @@ A wrong patch's *difference* is the widest break in the pattern that it leaves a
 - Exactly one offered patch continues the pattern in each hole, whichever of the four ways the patches are turned.
 - Every other patch, turned any of those ways, leaves a break as wide as the level's lower limit or wider, and so at least 2 mm.
 - Each hole has a wrong patch whose difference is within the level's range, and so too small for any lower level.
-- Each hole, with 2.5 mm around it, lies in one piece of fabric with nothing sewn over it, and no two holes touch.
+- Each hole, with 2.5 mm around it, lies in one piece of fabric with no other piece over it, and no two holes touch.
 
 **Proved of every puzzle that the search returns** (src/offer.stet):
 - It has the numbers of holes and patches above, and on levels 1 and 2 no patch is turned.
-- Each hole has its true patch and two wrong ones of its own color, and both of their differences are in the level's range. The two have different flaws, and one leaves a break of 2 mm against the other, however it's turned.
+- Each hole has its true patch and two wrong ones of its own color, and both of their differences are in the level's range. The two have different flaws, and differ from each other by a break of 2 mm or more, however they're turned.
 - Each wrong patch has the flaw that's recorded for it. Stripes are never mirrored, and from level 3 a sheet has all three flaws.
 - The pattern crosses at least two sides of each hole, and no stripe or dot ends within 1 mm of its edge for more than 4 mm.
 
 **Proved of every class** (src/seating.stet):
-- Children who are next to each other in the list never have the same seed, nor the same patch as the answer at the same hole number. A patch that's copied from a neighbor never fits.
-- Each child's puzzle is the one that the search gives for that child's seed and level, as it does for `sheet` and `key`.
+- Children who are next to each other in the list never have the same seed, nor the same answer at the same hole number. So a neighbor's answer for hole 1 never fits a child's own hole 1, and so on. It may fit another hole.
+- Each child's puzzle is the one that the search gives for that child's seed and level.
 - The children keep their order, and each gets the level that was read for them. The first has the week's seed, and every seed ends in the same two digits as that. Reading the list is only tested, apart from its having 1 to 40 children.
 
 **Also proved:**
 - Every hole has a wrong patch with a smaller difference than any wrong patch of any puzzle of a lower level.
-- The smallest difference that's worked out for a page is that of the closest wrong patch of any color in any hole, and is in the level's range.
+- A puzzle's "smallest difference" is the least that any wrong patch has in any hole, and is in the level's range.
 - Any two different shades are at least 60 of 255 apart when they're copied in gray.
 - The square that's set aside for a tag is inside its patch, and clear of the first millimeter, where breaks are measured. That the tag is drawn there is only tested.
-- A year starts at level 1 and never gets easier, and it ends at level 5 if it has more than one week.
-- All that the program does with files is to read, look at and save them, and to make, lock and list folders, so it never removes one.
-- `class` saves nothing until its list is accepted, and prints nothing until it has tried to save. That it stops there if the save fails is only tested.
+- A year's plan starts at level 1 and never goes down a level, and it ends at level 5 if it has more than one week.
+- The program never deletes a file of yours, though saving replaces one of the same name. It only reads, looks at and saves files, and makes, locks and lists folders.
+- `class` doesn't save its document until its list is accepted, and prints no answers until it has tried to save. That it stops there if the save fails is only tested.
 
-**Where the proofs stop.** They're about the puzzle, and not the SVG that's drawn from it. They take a fabric's colors from `Swatch.dye_at`, and they say nothing about the fabric between the points where it's measured.
+**Where the proofs stop:**
+- They're about the puzzle that's worked out, and not what's drawn or printed from it: the fabrics, stitches, letters, answers and grade.
+- Breaks, and stripes or dots that end near an edge, are measured at every quarter of a millimeter. Nothing is proved about them between those points.
+- That each command uses the right seed and level, from your options and the year's plan, is only tested. So is that `key` makes the key to a child's sheet.
 
 **Only tested:**
 - That the pages show the puzzle. test/solver.stet reads both pages back, tries every patch in every hole, and compares what it finds with the key's answers, tags, turns, frames and red bars. It tries each bar at just the turn that the key names, and no other turn may get over 5 mm less of the edge wrong. It also checks that no line or lettering covers the millimeter on each side of an edge. The gate does this for over 250 sheets, over 50 of them with `--letters`, with a small viewer of our own and not a printer.
