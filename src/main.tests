@@ -286,6 +286,19 @@ test "a class gets a named sheet for each child, and a page of answers" with sce
   })
 }
 
+test "with Ben off the list, Cleo gets another sheet, as the help warns" with scenarios {
+  set_time_limit(120s)
+  with_tool(() => {
+    _ = class_pages("Ana\nCleo\nDev\n", "-s 1 --week 1 --keys -o week.html", [
+      "Ana: level 1, seed 7029201: 1 = B, 2 = F",
+      "Cleo: level 1, seed 7029301: 1 = E, 2 = C",
+      "Dev: level 1, seed 7029501: 1 = C, 2 = E",
+    ])
+    expect run_command("class --help").stdout
+      .contains("a change to the list can change that child's sheet and every later one")
+  })
+}
+
 test "each child's level comes from the week's, and every page has the week" with scenarios {
   set_time_limit(120s)
   with_tool(() => {
