@@ -38,6 +38,12 @@ The first child gets the week's seed. Each later child gets the seed before plus
 
     Ana: level 3, seed 5257418: 1 = A, 2 = B, 3 = H
 
+**Changing the list can change that child's sheet and every later one.** That goes for adding, taking out or moving a child, and for changing a level. The answers and keys that are then made may not fit the sheets that you've printed, even though they have the same names and week. So leave a child who's away on the list.
+
+To get the key to a sheet that's already printed, run `class` again with the same list and options, and add `--keys`. Or give `key` the seed and the level at the foot of that sheet:
+
+    out/teddy key --seed 5257418 --level 3 --out key.svg
+
 ## Levels
 A wrong patch's *difference* is the widest break in the pattern that it leaves along the hole's edge, when it's turned to make that as narrow as it can be. A break only counts if it's in shade (light, medium or dark), and 1 mm deep on both sides of the edge. It ends at a corner, and wherever the bear's fabric changes shade, so breaks in a row count separately, and a patch that has them can look easier than its level. It's measured at every quarter of a millimeter, and a thin sliver of fabric can pass between those points. So a rare patch looks a little harder, or much easier, than its grade.
 

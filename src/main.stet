@@ -18,6 +18,7 @@ type Command =
   // save a sheet and its key for each week, from easy to hard
   | year(folder: cli.File, YearOptions)
   // save one week's sheets for a list of children, and their answers, as one HTML file
+  // a change to the list can change that child's sheet and every later one
   | class(list: cli.File, ClassOptions)
 
 data SheetOptions {
