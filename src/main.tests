@@ -369,6 +369,8 @@ test "a list that's refused names its first bad line, and nothing is saved" with
   (list, complaint) = each<(Text, Text)>(
     ("Ana\nBen\n\n Ana , 2\nCleo, 6\n", "line 4: that name is already in the list"),
     ("Ana, 5\nBen, +5\n", "line 2: after the comma there can only be 1 to 5, +1 to +4 or -1 to -4"),
+    ("Ana\nBen +1\nCleo\n", "line 2: a level needs a comma before it"),
+    ("Ana, 2\n\nBen; 2 \r\nCleo-1\n", "line 3: a level needs a comma before it"),
     (
       List.filled_by(41, i => "Child {i + 1}\n").join(""),
       "line 41: the list has more than 40 children",
