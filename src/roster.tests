@@ -31,6 +31,44 @@ test "nothing else may follow a name" {
   expect parse("Ana\nBen, {part}") fails Refusal { line: 2, reason: :bad_level }
 }
 
+type Digit = Int where 0 <= it <= 9
+
+table Space   | typed: Str {
+  nothing     | ""
+  plain       | " "
+  several     | "   "
+  no_break    | "\u{a0}"
+  ideographic | "\u{3000}"
+}
+
+test "a level is never taken for part of a name, and no other number is refused" (
+  gaps: [Space; 3],
+  digit: Digit,
+) {
+  [before, between, after] = gaps.map(gap => gap.typed) else panic("there are three")
+  for start in ["Ben", "Child 2", "Jo-Ann;", "美", ""] {
+    for (ending, is_level) in [
+      ("+{digit}", 1 <= digit <= 4),
+      ("-{digit}", 1 <= digit <= 4),
+      (";{between}{digit}", 1 <= digit <= 5),
+      ("+ {digit}", false),
+      ("-1{digit}", false),
+      (";1{between}{digit}", false),
+      ("-{digit}b", false),
+      ("no.{between}{digit}", false),
+    ] {
+      line = "{start}{before}{ending}{after}"
+      expected = [Child { name: unicode.trim(line), adjustment: :moved(0) }]
+      expect parse("{line},") == expected
+      if is_level {
+        expect parse("Ana\n{line}\r\nCleo") fails Refusal { line: 2, .. }
+      } else {
+        expect parse(line) == expected
+      }
+    }
+  }
+}
+
 test "blank lines, spaces, Windows line ends and a byte order mark are ignored" {
   expect parse("\u{feff} Ana \r\n\r\n \t \n\u{a0}Ben\u{3000}, +1 \r\nCleo,2\r\n\n")
     == parse("Ana\nBen,+1\nCleo,2")
