@@ -32,6 +32,7 @@ None.
 - A year that stops partway may leave one key as a page that says that it wasn't finished. Years that are saved in one folder at once take turns.
 - A name's characters are counted as Unicode code points, and the control characters are Unicode's (Cc), which include the tab. Any kind of space is ignored around a name or a level, but a tab is refused there. A line of only white space is blank.
 - Two names are the same only if they match exactly, or differ just in whether an accent was typed as part of its letter. So "Ana" and "ana" are different.
+- A line that lacks a level's comma is refused for that, even if it's also too long for a name or has a tab.
 - A list with no children is refused at line 1.
 - A name is shown whole, as typed, and clear of everything else. One that might not fit is narrowed or widened to a width that does, and keeps its height. Only piled accents, which are drawn as typed too, can reach another line. The page of answers has lettering of 3 mm or more, by its font size.
 - `class` refuses an `--out` that names its own list, with exit code 1.

@@ -34,6 +34,8 @@ The list is UTF-8 text, with 1 to 40 children in seating order, one on each line
 
 A name has 1 to 30 characters, with no comma or control character, and can't be there twice, though "Ana" and "ana" are different names. After a comma, `1` to `5` fixes the child's level, and `+1` to `+4` or `-1` to `-4` moves it from the week's, stopping at 1 and 5. Blank lines and spaces around either part are ignored. A list with anything else is refused, with the reason and the first bad line.
 
+A level needs its comma. A line that has none is refused if it ends in `+1` to `+4`, in `-1` to `-4`, or in a semicolon and `1` to `5`, as `Ben +1` and `Ana; 2` do. Other slips aren't caught: `Child 2` is a name, and so `Ana 2` is one too. For a name that really ends like a level, put a comma after it, as in `Table-1,`.
+
 The first child gets the week's seed. Each later child gets the seed before plus 100, as many times as it takes for the two sheets to have different letters at every hole number that both have. Once the file is saved, there's a line for each child, and `key` can make that child's key from the seed and the level:
 
     Ana: level 3, seed 5257418: 1 = A, 2 = B, 3 = H

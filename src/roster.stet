@@ -26,6 +26,7 @@ pub fn Child.level_in(self, weeks_level: Level) -> Level {
 
 pub table Reason | words: LogLine {
   not_utf8       | "it isn't UTF-8 text"
+  no_comma       | "a level needs a comma before it"
   no_name        | "there's no name before the comma"
   long_name      | "the name has more than 30 characters"
   control_char   | "the name has a control character, such as a tab"
@@ -58,6 +59,8 @@ fn add_line(edit children: List<Child>, bytes: [u8]) {
   if unicode.trim(line).is_empty() { return }
 
   (before, after) = line.cut(',')
+  if after is none and ends_in_level(line) { fail Reason.no_comma }
+
   name = without_spaces(before)
   if name.is_empty() { fail Reason.no_name }
   if name.char_count() > max_name_chars { fail Reason.long_name }
@@ -75,6 +78,15 @@ fn add_line(edit children: List<Child>, bytes: [u8]) {
 
 fn without_spaces(part: Str) -> Str {
   unicode.trim_where(part, c => unicode.category(c) is :space_separator)
+}
+
+// A bare number doesn't count, since "Child 2" is a name.
+fn ends_in_level(line: Str) -> Bool {
+  trimmed = without_spaces(line)
+  if trimmed.bytes.last_items(2) is ['+' | '-', '1'..='4'] { return true }
+
+  (_, some(ending)) = trimmed.cut_last(';') else return false
+  without_spaces(ending).bytes is ['1'..='5']
 }
 
 fn adjustment_for(part: Str) -> Adjustment? {

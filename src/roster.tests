@@ -61,11 +61,18 @@ test "a level is never taken for part of a name, and no other number is refused"
       expected = [Child { name: unicode.trim(line), adjustment: :moved(0) }]
       expect parse("{line},") == expected
       if is_level {
-        expect parse("Ana\n{line}\r\nCleo") fails Refusal { line: 2, .. }
+        expect parse("Ana\n{line}\r\nCleo") fails Refusal { line: 2, reason: :no_comma }
       } else {
         expect parse(line) == expected
       }
     }
+  }
+}
+
+test "a missing comma is reported before what it does to the name" {
+  expect parse(each("{"W".repeat(30)} +1", "Ben\t+1", "Table-1,\nTable-1")) fails Refusal {
+    reason: :no_comma,
+    ..,
   }
 }
 
