@@ -365,12 +365,31 @@ test "Ana and ana are two children, whose sheets have no tags unless asked for" 
   })
 }
 
+test "a line that shows nothing gets no sheet, and names are kept as typed" with scenarios {
+  set_time_limit(120s)
+  with_tool(() => {
+    list = "Child 2\n\u{200b} \u{2060}\nTable-1,\nBen, +1\nAli\u{200c}reza\n"
+    pages = class_pages(list, "-s 1 --week 1 -o week.html", [
+      "Child 2: level 1, seed 7029201: 1 = B, 2 = F",
+      "Table-1: level 1, seed 7029301: 1 = E, 2 = C",
+      "Ben: level 2, seed 7029401: 1 = F, 2 = E, 3 = D",
+      "Ali\u{200c}reza: level 1, seed 7029701: 1 = C, 2 = A",
+    ])
+    expect pages.size == 5
+    for index, name in ["Child 2", "Table-1", "Ben", "Ali\u{200c}reza"] {
+      expect says(pages[index], name) and says(pages[4], name)
+    }
+  })
+}
+
 test "a list that's refused names its first bad line, and nothing is saved" with scenarios {
   (list, complaint) = each<(Text, Text)>(
     ("Ana\nBen\n\n Ana , 2\nCleo, 6\n", "line 4: that name is already in the list"),
     ("Ana, 5\nBen, +5\n", "line 2: after the comma there can only be 1 to 5, +1 to +4 or -1 to -4"),
     ("Ana\nBen +1\nCleo\n", "line 2: a level needs a comma before it"),
     ("Ana, 2\n\nBen; 2 \r\nCleo-1\n", "line 3: a level needs a comma before it"),
+    ("\u{feff}Ana\nBen\n\u{feff}Ana\n", "line 3: that name is already in the list"),
+    ("Ana\n\u{200b}\n\u{200e}, 2\n", "line 3: there's no name before the comma"),
     (
       List.filled_by(41, i => "Child {i + 1}\n").join(""),
       "line 41: the list has more than 40 children",
