@@ -44,6 +44,7 @@ Refusal is Shown {
 
 pub fn parse(list: [u8]) -> List<Child> {
   claim if succeeds { 1 <= result.size <= 40 }
+  claim if succeeds { can_be_told_apart(result) }
 
   var children = List<Child>()
   for index, line in (list.strip_prefix(byte_order_mark) else list).lines() {
@@ -52,6 +53,18 @@ pub fn parse(list: [u8]) -> List<Child> {
 
   if children.is_empty() { fail Refusal { line: 1, reason: :no_children } }
   children
+}
+
+// A teacher has to see from the name on a sheet whose it is.
+spec fn can_be_told_apart(children: [Child]) -> Bool {
+  every i in 0..children.size {
+    seen(children[i].name).any(c => unicode.category(c) is not :space_separator)
+      and every j in 0..i { seen(children[j].name) != seen(children[i].name) }
+  }
+}
+
+spec fn seen(name: Str) -> [Char] {
+  name.char_list().filter(c => unicode.category(c) is not :format)
 }
 
 fn add_line(edit children: List<Child>, bytes: [u8]) {

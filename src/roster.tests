@@ -104,6 +104,52 @@ test "a bad name is refused" {
   expect parse("Zoë\n\n{name}\nCleo, 6\n") fails Refusal { line: 3, reason }
 }
 
+// Each of Unicode's format characters.
+fn format_chars() -> List<Text> {
+  ranges = unicode.category_ranges("Cf") else panic("that's a category")
+  var found = List<Text>()
+  for range in ranges.chunks(2) {
+    for code in range[0]..=range[1] { found.push("{Char.of(u32(code)) else panic("it's one")}") }
+  }
+
+  found
+}
+
+test "a format character never changes whether a line is blank, refused or a child" {
+  (line, reason) = each<(Text, Reason?)>(
+    ("", none),
+    (" \t\u{a0}", none),
+    (" \u{3000}, 2", Reason.no_name),
+    (" Zoë , 2", Reason.repeated_name),
+    ("Zoe\u{308} ", Reason.repeated_name),
+    ("Ben +1 ", Reason.no_comma),
+    ("Ben; 2 ", Reason.no_comma),
+  )
+  places = unicode.char_indices(line.cut(',').0 + ",").map(((at, _)) => at)
+  for unseen in format_chars() {
+    for at in places {
+      list = "Zoë\n{line[..at]}{unseen}{line[at..]}"
+      match reason {
+        some(expected) => expect parse(list) fails Refusal { line: 2, reason: expected }
+        none => expect names_in(list) == ["Zoë"]
+      }
+    }
+  }
+}
+
+test "a name's format characters are kept and counted, and a level can't have any" {
+  for unseen in format_chars() {
+    for name in ["{unseen} Jo", "J{unseen}o {unseen}", "W".repeat(29) + unseen] {
+      expect names_in("Ana\n {name} , 1") == ["Ana", name]
+    }
+
+    expect parse("W".repeat(30) + unseen) fails Refusal { line: 1, reason: :long_name }
+    expect parse("Ben, 2{unseen}") fails Refusal { line: 1, reason: :bad_level }
+    expect names_in("Ana\n{unseen.repeat(31)}") == ["Ana"]
+    expect parse("{unseen} Jo {unseen}\nJo") fails Refusal { line: 2, reason: :repeated_name }
+  }
+}
+
 test "names that differ in case or accents aren't the same" {
   expect names_in("Zoe\nzoe\nZoë").size == 3
 }
