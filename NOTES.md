@@ -17,6 +17,7 @@ None.
 11. `key`, given the seed and level on a child's sheet, makes that sheet's key.
 12. The letter on a patch is the one under it, which the key and the answers use for that patch.
 13. `--letters` only adds tags to sheets. Without it, every page is byte for byte as it was before the option, until a ticket asks for a change.
+14. No two children in a class have names that differ only in format characters (Cf), and none has a name made only of those and spaces.
 
 ## Other rules
 - Every bear has stripes, checks and spots. Each hole is in a different piece, of a different color, and every pattern gets a hole before any gets a second.
@@ -30,8 +31,8 @@ None.
 - Saving replaces a file of the same name, and leaves a folder's other files alone.
 - Only a name that's exactly sheet-NN.svg or key-NN.svg, with two digits and up to 53, counts as a later week's page. A year that fails reports only its failure. One that's saved but can't list its folder says so, and its exit code is 0.
 - A year that stops partway may leave one key as a page that says that it wasn't finished. Years that are saved in one folder at once take turns.
-- A name's characters are counted as Unicode code points, and the control characters are Unicode's (Cc), which include the tab. Any kind of space is ignored around a name or a level, but a tab is refused there. A line of only white space is blank.
-- Two names are the same only if they match exactly, or differ just in whether an accent was typed as part of its letter. So "Ana" and "ana" are different.
+- A name's characters are counted as Unicode code points, and the control characters are Unicode's (Cc), which include the tab. Any kind of space is ignored around a name or a level, but a tab is refused there. A line of only white space and format characters is blank. A format character after the comma is refused.
+- Two names are the same only if they match once their format characters, and then the spaces at either end, are left out. It makes no difference whether an accent was typed as part of its letter. So "Ana" and "ana" are different.
 - A line that lacks a level's comma is refused for that, even if it's also too long for a name or has a tab.
 - A list with no children is refused at line 1.
 - A name is shown whole, as typed, and clear of everything else. One that might not fit is narrowed or widened to a width that does, and keeps its height. Only piled accents, which are drawn as typed too, can reach another line. The page of answers has lettering of 3 mm or more, by its font size.

@@ -36,6 +36,8 @@ A name has 1 to 30 characters, with no comma or control character, and can't be 
 
 A level needs its comma. A line that has none is refused if it ends in `+1` to `+4`, in `-1` to `-4`, or in a semicolon and `1` to `5`, as `Ben +1` and `Ana; 2` do. Other slips aren't caught: `Child 2` is a name, and so `Ana 2` is one too. For a name that really ends like a level, put a comma after it, as in `Table-1,`.
 
+Unicode's format characters (Cf), such as a zero-width space or a byte order mark, are ignored in deciding whether a line is blank, a name is missing, two names are the same, or a line ends like a level. A name that's accepted is still counted, printed and drawn as typed, since some scripts need them. Other lookalikes aren't caught, such as a Cyrillic "А" in place of a Latin "A", or a blank Braille cell.
+
 The first child gets the week's seed. Each later child gets the seed before plus 100, as many times as it takes for the two sheets to have different letters at every hole number that both have. Once the file is saved, there's a line for each child, and `key` can make that child's key from the seed and the level:
 
     Ana: level 3, seed 5257418: 1 = A, 2 = B, 3 = H
@@ -73,7 +75,8 @@ A wrong patch's *difference* is the widest break in the pattern that it leaves a
 **Proved of every class** (src/seating.stet):
 - Children who are next to each other in the list never have the same seed, nor the same answer at the same hole number. So a neighbor's answer for hole 1 never fits a child's own hole 1, and so on. It may fit another hole.
 - Each child's puzzle is the one that the search gives for that child's seed and level.
-- The children keep their order, and each gets the level that was read for them. The first has the week's seed, and every seed ends in the same two digits as that. Reading the list is only tested, apart from its having 1 to 40 children.
+- The children keep their order, and each gets the level that was read for them. The first has the week's seed, and every seed ends in the same two digits as that.
+- A list that's accepted has 1 to 40 children (src/roster.stet). No two have names that differ only in format characters, and none has a name made only of those and spaces. The rest of reading the list is only tested, such as which lines are refused and that a name is kept as typed.
 
 **Also proved:**
 - Every hole has a wrong patch with a smaller difference than any wrong patch of any puzzle of a lower level.

@@ -68,20 +68,22 @@ spec fn seen(name: Str) -> [Char] {
 }
 
 fn add_line(edit children: List<Child>, bytes: [u8]) {
+  claim if can_be_told_apart(old children) { can_be_told_apart(children) }
+
   line = bytes.utf8() else fail Reason.not_utf8
-  if unicode.trim(line).is_empty() { return }
+  if unicode.trim(visible(line)).is_empty() { return }
 
   (before, after) = line.cut(',')
   if after is none and ends_in_level(line) { fail Reason.no_comma }
 
   name = without_spaces(before)
-  if name.is_empty() { fail Reason.no_name }
+  if without_formats(name).all(is_space) { fail Reason.no_name }
   if name.char_count() > max_name_chars { fail Reason.long_name }
   if name.chars.any(c => unicode.category(c) is :control) { fail Reason.control_char }
   adjustment = adjustment_for(without_spaces(after else "")) else fail Reason.bad_level
 
   // An accent may be typed with its letter or after it, and the two look the same.
-  if children.any(child => unicode.nfc(child.name) == unicode.nfc(name)) {
+  if children.any(child => unicode.nfc(visible(child.name)) == unicode.nfc(visible(name))) {
     fail Reason.repeated_name
   }
 
@@ -89,13 +91,21 @@ fn add_line(edit children: List<Child>, bytes: [u8]) {
   children.push(Child { name, adjustment })
 }
 
-fn without_spaces(part: Str) -> Str {
-  unicode.trim_where(part, c => unicode.category(c) is :space_separator)
+// Leaves out format characters, such as a zero-width space, and then the spaces at either end. This
+// is only for judging a line. A name keeps its format characters, since some scripts need them.
+fn visible(part: Str) -> Text { without_spaces(Text.from_chars(without_formats(part))) }
+
+fn without_formats(part: Str) -> List<Char> {
+  part.char_list().filter(c => unicode.category(c) is not :format)
 }
+
+fn is_space(c: Char) -> Bool { unicode.category(c) is :space_separator }
+
+fn without_spaces(part: Str) -> Str { unicode.trim_where(part, is_space) }
 
 // A bare number doesn't count, since "Child 2" is a name.
 fn ends_in_level(line: Str) -> Bool {
-  trimmed = without_spaces(line)
+  trimmed = visible(line)
   if trimmed.bytes.last_items(2) is ['+' | '-', '1'..='4'] { return true }
 
   (_, some(ending)) = trimmed.cut_last(';') else return false
