@@ -88,6 +88,17 @@ test "a stripe that ends on a patch's edge doesn't hide its best turn" {
   expect named_turn(View(picture(make_puzzle(3_849_049, 5), 3_849_049)), "B") == 2
 }
 
+// At any other turn, each of these gets over 8 mm more of the edge wrong.
+test "a wrong patch's turn goes by the whole of its first millimeter" {
+  set_time_limit(120s)
+  (seed, level, patch, turn) =
+    each((910_060, 5, "J", 3), (910_504, 2, "H", 0), (910_228, 2, "A", 2))
+  made = make_puzzle(u64(seed), level)
+  key_page = picture(made, u64(seed))
+  expect named_turn(View(key_page), patch) == turn
+  check_pages(sheet.picture(made, u64(seed)), key_page, u64(seed), level)
+}
+
 // Turned left, A disagrees with 12 mm of hole 2's edge, and any other way with over twice that.
 test "a red bar isn't where the pattern continues, once its patch is turned the obvious way" {
   set_time_limit(120s)
