@@ -107,8 +107,8 @@ pub fn widest_break(missing: Swatch, patch: Swatch) -> Stretch? {
   widest_stretch((side, along) => clashes(missing, patch, side, along))
 }
 
-// How badly the patch fits as a whole: the number of probes in its first millimeter, all the way
-// round, that have the wrong shade.
+// How badly the patch fits as a whole: how much of the edge has the wrong shade, averaged over the
+// depth of its first millimeter.
 //
 // A stripe may end exactly at a probe's depth, and a whole side would then be counted in a shade
 // that depends on how the patch is turned, and that may not even be on the patch. Stripes end on
@@ -127,7 +127,7 @@ pub fn misfit(missing: Swatch, patch: Swatch) -> Int {
     }
   }
 
-  wrong
+  wrong * step / (visible_depth + 1)
 }
 
 // A hole is fair if the pattern crosses at least two of its sides, so that there's something to

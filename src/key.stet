@@ -81,6 +81,10 @@ fn marked_patch(place: Place, made: Puzzle, index: Size) -> Html {
 // The turn that a teacher would pick by eye. The turn that grades the patch may have many narrow
 // breaks, and look far worse.
 fn best_turn(missing: Swatch, patch: Swatch) -> Turn {
+  claim every turn in 0..4 {
+    misfit(missing, patch.turned(result)) <= misfit(missing, patch.turned(turn))
+  }
+
   [0, 1, 2, 3].min_by(turn => misfit(missing, patch.turned(turn)))
     else panic("there are four turns")
 }

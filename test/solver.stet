@@ -125,7 +125,7 @@ fn check_offer(sheet: View, key: View, patch: Str, is_true: Bool, has_tags: Bool
 // has to be wrong all along its red bar, and no other turn may look better.
 fn check_bar(key: View, patch: Str, mends: [Band]) {
   band = first_millimeter(key, center_of(key, patch))
-  mend = mends.first_where(other => other[0].any(color => band[0].has(color)))
+  mend = mends.first_where(other => band.colors.has(other.colors[0]))
     else fail Fault { what: "{patch} has no hole's color" }
 
   // The bar overhangs each end of the break by half a millimeter, which is up to three spots.
@@ -136,7 +136,7 @@ fn check_bar(key: View, patch: Str, mends: [Band]) {
 
   turn = named_turn(key, patch)
   ensure(
-    bar.all(i => band[2][i] != mend[2][(i + 120 * turn) % 480]),
+    bar.all(i => band.middle_rim[i] != mend.middle_rim[(i + 120 * turn) % 480]),
     "{patch} fits at its bar after the {turn} quarter turns that the key gives it",
   )
 
@@ -159,26 +159,30 @@ pub fn named_turn(key: View, patch: Str) -> Int {
   turn
 }
 
-// A square's rims, at each quarter of its first millimeter from the edge inward.
-type Band = List<List<Int>>
+// A square's first millimeter: 600 colors from each side, and the rim that's halfway in.
+type Band { colors: List<Int>, middle_rim: List<Int> }
 
+// No two of a side's spots are equally far along it or equally deep, so that a stripe counts for
+// its true width wherever it ends. A stride of 371 in 600, the golden section, spreads them evenly.
 fn first_millimeter(view: View, center: Spot) -> Band {
-  [inside_edge, 11.7501, 11.5001, 11.2501, 11.0001].map(reach => {
-    ring_around(center, reach).map(spot => view.color_at(spot))
+  colors = List.filled_by(4 * 600, i => {
+    along = F64(i % 600) * 0.04 - 11.9803
+    depth = (F64(i * 371 % 600) + 0.5) / 600.0
+    view.color_at(on_side(center, i / 600, along, 12.0 - depth))
   })
+
+  Band { colors, middle_rim: ring_around(center, 11.5001).map(spot => view.color_at(spot)) }
 }
 
 // How much of the edge a turned patch gets wrong, in tenths of a millimeter, averaged over the
-// rims.
+// first millimeter's depth.
 fn misfit(mend: Band, patch: Band, turn: Int) -> Int {
   var wrong = 0
-  for depth, colors in patch {
-    for i, color in turned(colors, turn) {
-      if color != mend[depth][i] { wrong += 2 }
-    }
+  for i, color in turned(patch.colors, turn) {
+    if color != mend.colors[i] { wrong += 1 }
   }
 
-  wrong / patch.size
+  wrong * 240 / 600
 }
 
 // A teacher makes the key from the seed and the level that the sheet shows.
@@ -218,11 +222,12 @@ pub fn ring(view: View, label: Str, reach: F64) -> List<Spot> {
 }
 
 fn ring_around(center: Spot, reach: F64) -> List<Spot> {
-  List.filled_by(4 * 120, i => {
-    along = F64(i % 120) * 0.2 - 11.9003
-    (x, y) = [(along, -reach), (reach, along), (-along, reach), (-reach, -along)][i / 120]
-    Spot { x: center.x + x, y: center.y + y }
-  })
+  List.filled_by(4 * 120, i => on_side(center, i / 120, F64(i % 120) * 0.2 - 11.9003, reach))
+}
+
+fn on_side(center: Spot, side: Int, along: F64, reach: F64) -> Spot {
+  (x, y) = [(along, -reach), (reach, along), (-along, reach), (-reach, -along)][side]
+  Spot { x: center.x + x, y: center.y + y }
 }
 
 pub fn rim(view: View, label: Str, reach: F64) -> List<Int> {
@@ -233,9 +238,9 @@ fn center_of(view: View, label: Str) -> Spot {
   view.labels.get(label) else panic("the page lacks a label")
 }
 
-// A rim, after a number of quarter turns clockwise.
+// The colors around a square, after a number of quarter turns clockwise.
 fn turned(colors: [Int], turn: Int) -> List<Int> {
-  List.filled_by(480, i => colors[(i - 120 * turn).floor_mod(480)])
+  List.filled_by(colors.size, i => colors[(i - colors.size / 4 * turn).floor_mod(colors.size)])
 }
 
 fn gray(color: Int) -> Int {
