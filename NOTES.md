@@ -18,6 +18,7 @@ None.
 12. The letter on a patch is the one under it, which the key and the answers use for that patch.
 13. `--letters` only adds tags to sheets. Without it, every page is byte for byte as it was before the option, until a ticket asks for a change.
 14. No two children in a class have names that differ only in format characters (Cf), and none has a name made only of those and spaces.
+15. No turn of a wrong patch gets over 5 mm less of the edge wrong than the one that the key names. The edge is the whole first millimeter of each 24 mm side, averaged over its depth.
 
 ## Other rules
 - Every bear has stripes, checks and spots. Each hole is in a different piece, of a different color, and every pattern gets a hole before any gets a second.
@@ -25,7 +26,7 @@ None.
 - Each hole is offered two wrong patches of its own color. They have different flaws, and differ visibly from each other.
 - A striped patch is never mirrored, since it would fit again once it's turned.
 - From level 3, every sheet has a shifted patch, a mirrored one and one with another repeat. Levels 1 and 2 may lack a kind.
-- A red bar on the key marks a patch's widest break at the turn that looks best, which is the one that gets the least of its first millimeter wrong. No other turn gets over 5 mm less of the edge wrong, even if a stripe ends exactly on it. The bar may be wider than the patch's difference.
+- A red bar on the key marks a patch's widest break at the turn that looks best, which is the one that gets the least of its first millimeter wrong. The bar may be wider than the patch's difference.
 - A patch's tag is 1.5 mm in from its top and left edges, since in the very corner it could hide the break that rule 2 promises. It has no outline, and its letter is 4 mm or more by its font size.
 - A seed is from 0 to 2^64 − 1, and gives a different bear at each level. A year has 1 to 53 weeks, and prints each week's level and seed.
 - Saving replaces a file of the same name, and leaves a folder's other files alone.

@@ -16,7 +16,7 @@ Build it with `stet release -o out/teddy`, and then:
 
 Print the pages from a browser, with its default settings, on A4 or US Letter. Each sets itself up as one landscape page at full size. Holes and patches are then 24 mm wide, and children can cut the patches out and try them. If you print in another way, choose landscape, full size and no margins, since shrinking a page shrinks its differences too.
 
-On the key, a wrong patch has a red bar, the name of its flaw, and a sign for how to turn it: ↱ is a quarter turn right (clockwise), ↻½ a half turn, and ↰ a quarter turn left. With no sign, it goes in as printed. Turn it that way and lay it in the hole of its color, and the pattern breaks at the bar.
+On the key, a wrong patch has a red bar, the name of its flaw, and a sign for how to turn it: ↱ is a quarter turn right (clockwise), ↻½ a half turn, and ↰ a quarter turn left. With no sign, it goes in as printed. Turn it that way and lay it in the hole of its color, and the pattern breaks at the bar. That's the turn that gets the least of the edge wrong, averaged over the patch's first millimeter.
 
 ## Letters on the patches
 The letters under the patches are lost once the patches are cut out. With `--letters`, which `sheet`, `year` and `class` take, each patch also carries its own letter, on a white tag 6 mm square. The tag is at the top left as printed, so it shows which way up to hold a patch before turning it as the key says. It's set 1.5 mm in from the edges, to leave the fabric that a child has to compare.
@@ -93,7 +93,8 @@ A wrong patch's *difference* is the widest break in the pattern that it leaves a
 - That each command uses the right seed and level, from your options and the year's plan, is only tested. So is that `key` makes the key to a child's sheet.
 
 **Only tested:**
-- That the pages show the puzzle. test/solver.stet reads both pages back, tries every patch in every hole, and compares what it finds with the key's answers, tags, turns, frames and red bars. It tries each bar at just the turn that the key names, and no other turn may get over 5 mm less of the edge wrong. It also checks that no line or lettering covers the millimeter on each side of an edge. The gate does this for over 250 sheets, over 50 of them with `--letters`, with a small viewer of our own and not a printer.
+- That the pages show the puzzle. test/solver.stet reads both pages back, tries every patch in every hole, and compares what it finds with the key's answers, tags, turns, frames and red bars. It tries each bar at just the turn that the key names, and no other turn may get over 5 mm less of the edge wrong, measured at 600 depths of the first millimeter. It also checks that no line or lettering covers the millimeter on each side of an edge. The gate does this for over 250 sheets, over 50 of them with `--letters`, with a small viewer of our own and not a printer.
+- That the program measures a turn rightly. On random fabrics of every kind, it has to be within a quarter of a millimeter of a count at every micrometer of depth. That it picks the best turn by its own measure is proved (src/key.stet).
 - That every kind of page prints as one landscape page at full size, with nothing within 5 mm of the paper's edge. test/browser.py has Chromium print them to PDF, so the gate needs Chromium and Python 3. No other browser has been tried.
 - That a key's lettering is clear of other lettering, patches, frames and bars, on seven keys as Chromium draws them in the fonts that it finds.
 - That `--letters` gives every patch the letter that's under it, and changes nothing else. With its tags taken out, the largest class's document is byte for byte the one without them. In Chromium, the letters A to O are upright, bold and inside their tags.
@@ -102,7 +103,7 @@ A wrong patch's *difference* is the widest break in the pattern that it leaves a
 - That a child gets the first seed that will do, and that a `class` that fails leaves an earlier file as it was.
 - That the key names each flaw rightly, on one sheet.
 - That the search finds a puzzle, that the patches are shuffled and from level 3 turned, and that the holes differ in color and take in every pattern.
-- That a seed and a level still give the puzzle that they always did. The first release's checksums of 61 sheets are pinned, in src/sheet.tests and test/run.sh, and cover all but the line that sets a page up for printing. So are those of 53 keys and the largest class, from before `--letters`.
+- That a seed and a level still give the puzzle that they always did. The first release's checksums of 61 sheets are pinned, in src/sheet.tests and test/run.sh, and cover all but the line that sets a page up for printing. The checksums of 53 keys and the largest class are pinned too, though a key's signs and bars may differ from an earlier release's.
 - That saving replaces only the pages that it names, and that `year` leaves no sheet beside another's key, even if it's stopped or run twice at once.
 - That `year` lists just the later weeks that its folder has pages for.
 

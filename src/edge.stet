@@ -10,6 +10,9 @@ const steps_per_side = 2 * half_side / step
 // lost in the cutting.
 const visible_depth = mm / step
 
+// A misfit is measured in at least this many strips of a side's first millimeter.
+const min_strips = 50
+
 // Steps clockwise along a side, from its corner.
 pub type Along = Int where 0 <= it <= steps_per_side
 
@@ -110,24 +113,48 @@ pub fn widest_break(missing: Swatch, patch: Swatch) -> Stretch? {
 // How badly the patch fits as a whole: how much of the edge has the wrong shade, averaged over the
 // depth of its first millimeter.
 //
-// A stripe may end exactly at a probe's depth, and a whole side would then be counted in a shade
-// that depends on how the patch is turned, and that may not even be on the patch. Stripes end on
-// whole micrometers, so this works at twice the size, and looks half a micrometer off each depth:
-// inward at the edge, and outward at the others.
+// This doesn't use probes, since a stripe that ends between two of them can be miscounted all along
+// a side. It works at twice the size, so that there's a point between any two borders.
 pub fn misfit(missing: Swatch, patch: Swatch) -> Int {
   (large_missing, large_patch) = (missing.doubled(), patch.doubled())
-  var wrong = 0
-  for side in 0..4 {
-    for along in 0..steps_per_side {
-      for depth in 0..=visible_depth {
-        nudge = Point { x: 0, y: if depth == 0 { 1 } else { -1 } }.turned(side)
-        point = probe(side, along, depth).doubled().plus(nudge)
-        if large_patch.dye_at(point).shade != large_missing.dye_at(point).shade { wrong += 1 }
-      }
+  area =
+    [0, 1, 2, 3].sum(turn => wrong_at_top(large_missing.turned(turn), large_patch.turned(turn)))
+  area / (4 * mm)
+}
+
+// The area that has the wrong shade in the top side's first millimeter, for doubled swatches.
+// That's cut into level strips, and each strip wherever a border crosses its middle. So the area is
+// exact for level and upright borders, and the strips are thin enough to follow the others closely.
+fn wrong_at_top(missing: Swatch, patch: Swatch) -> Int {
+  (reach, depth) = (2 * half_side, 2 * mm)
+  (corner, below) = (Point { x: -reach, y: -reach }, Point { x: -reach, y: depth - reach })
+  even_cuts = List.filled_by(min_strips, i => i * depth / min_strips)
+  level_cuts = missing.borders(corner, below) + patch.borders(corner, below)
+
+  var area = 0
+  for strip in spans(even_cuts + level_cuts, depth) {
+    y = strip.middle - reach
+    (left, right) = (Point { x: -reach, y }, Point { x: reach, y })
+    for part in spans(missing.borders(left, right) + patch.borders(left, right), 2 * reach) {
+      point = Point { x: part.middle - reach, y }
+      if patch.dye_at(point).shade != missing.dye_at(point).shade { area += part.size * strip.size }
     }
   }
 
-  wrong * step / (visible_depth + 1)
+  area
+}
+
+type Span { middle: Int, size: Int }
+
+// The parts that the cuts divide a length into.
+fn spans(take cuts: List<Int>, length: Int) -> List<Span> {
+  cuts.extend([0, length])
+  cuts.sort()
+  cuts.dedup()
+  List.filled_by(cuts.size - 1, i => Span {
+    middle: (cuts[i] + cuts[i + 1]) / 2,
+    size: cuts[i + 1] - cuts[i],
+  })
 }
 
 // A hole is fair if the pattern crosses at least two of its sides, so that there's something to

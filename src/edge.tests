@@ -64,8 +64,14 @@ test "a stripe that ends at a probe's depth counts the same, whichever way round
   (missing, patch) = (cut(:awning, 6 * mm), cut(:awning, offset))
   flipped = Swatch { ..cut(:awning, 12 * mm - offset), is_mirrored: true }
 
-  // The probes that run across the stripes may still meet a border, on two sides.
-  expect (misfit(missing, patch) - misfit(missing, flipped)).abs() <= 2 * 2 * step
+  expect misfit(missing, patch) == misfit(missing, flipped)
+}
+
+test "a stripe that ends within the first millimeter counts for just its depth" {
+  depth = each(1, 49, 50, 51, 125, 500, 999)
+
+  // Two borders move. Both cross the top and the bottom, and one runs all down the right side.
+  expect misfit(cut(:awning, 0), cut(:awning, depth)) == 24 * depth + 2 * 2 * depth
 }
 
 fn any_swatch(motif: Motif, grain: Grain, edit rng: Rng) -> Swatch {

@@ -122,6 +122,54 @@ pub fn Fabric.tiles_over(self, area: Rect) -> List<Point> {
   tiles
 }
 
+// How far along a level or upright line its color may change, in no order. It changes nowhere else.
+pub fn Fabric.borders(self, from: Point, to: Point) -> List<Int> {
+  require from.x == to.x or from.y == to.y
+
+  length = (to.x - from.x + to.y - from.y).abs()
+  (x, y) = @grain.in_weave(from.x, from.y)
+  heading = @grain.in_weave((to.x - from.x).sign(), (to.y - from.y).sign())
+  var distances = List<Int>()
+  for tile in @tiles_over(Rect.enclosing([from, to])) {
+    for mark in @motif.marks() {
+      mark.figure.for_each_crossing((x - tile.x, y - tile.y), heading, @thread, distance => {
+        if 0 < distance < length { distances.push(distance) }
+      })
+    }
+  }
+
+  distances
+}
+
+// Reports after how many steps of `heading` a line meets a dot's rim, or comes even with a side of
+// a block. Each part of `heading` is -1, 0 or 1.
+fn Figure.for_each_crossing(
+  self,
+  start: (Int, Int),
+  heading: (Int, Int),
+  thread: ThreadWidth,
+  report: fn(Int),
+) {
+  (dx, dy) = heading
+  match self {
+    :block(left, top, right, bottom) => {
+      for side in [left, right] { report((side * thread - start.0) * dx) }
+      for side in [top, bottom] { report((side * thread - start.1) * dy) }
+    }
+    :dot(x, y, radius) => {
+      // These are the roots of a quadratic, a·n² − 2b·n + c.
+      (across, down) = (x * thread - start.0, y * thread - start.1)
+      (a, b) = (dx * dx + dy * dy, across * dx + down * dy)
+      c = across.pow(2) + down.pow(2) - (radius * thread).pow(2)
+      if b * b > a * c {
+        root = (b * b - a * c).isqrt()
+        report((b - root) / a)
+        report((b + root) / a)
+      }
+    }
+  }
+}
+
 // A distance from a tile's left or top edge.
 type InTile = Int where 0 <= it <= threads_per_tile * 10 * mm
 

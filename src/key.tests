@@ -111,7 +111,8 @@ test "a red bar isn't where the pattern continues, once its patch is turned the 
   for i in bar_start + 3..bar_start + 10 { expect patch_rim[i] != hole_rim[(i + 3 * 120) % 480] }
 }
 
-// As printed, F looks about as good in hole 2, and matches all down the side that has its bar.
+// In hole 2, F gets 48 mm of the edge wrong as printed. A half turn looks about as good, with 52
+// mm, but has its break on a side that matches as printed.
 test "a patch disagrees at its red bar, once it's turned as the key says" {
   set_time_limit(120s)
   made = make_puzzle(25, 1)
@@ -121,7 +122,7 @@ test "a patch disagrees at its red bar, once it's turned as the key says" {
 
   bar_start = rim(key_view, "F", 13.0).find(0xe01b24) else panic("there's no bar")
   for i in bar_start + 3..bar_start + 30 { expect patch_rim[i] != hole_rim[(i + turn * 120) % 480] }
-  expect turn == 2
+  expect turn == 0
   expect key_view.captions.any(caption => caption.words == "1 = E, 2 = C")
 }
 

@@ -14,9 +14,19 @@ pub data Swatch { fabric: Fabric, center: Point, is_mirrored: Bool = false, turn
 pub fn Swatch.dye_at(self, point: Point) -> Dye {
   claim never panics
 
+  cut = @as_cut(point)
+  @fabric.dye_at(@center.x + cut.x, @center.y + cut.y)
+}
+
+// How far along a level or upright line its color may change, in no order.
+pub fn Swatch.borders(self, from: Point, to: Point) -> List<Int> {
+  @fabric.borders(@center.plus(@as_cut(from)), @center.plus(@as_cut(to)))
+}
+
+// Where the point was before the swatch was mirrored and turned.
+fn Swatch.as_cut(self, point: Point) -> Point {
   upright = point.turned(undo(@turn))
-  across = if @is_mirrored { -upright.x } else { upright.x }
-  @fabric.dye_at(@center.x + across, @center.y + upright.y)
+  Point { x: if @is_mirrored { -upright.x } else { upright.x }, y: upright.y }
 }
 
 pub fn Swatch.turned(self, turn: Turn) -> Swatch {

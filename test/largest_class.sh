@@ -13,7 +13,7 @@ awk '{ for (i = 5; i <= NF; i += 3) { if ($i == above[i]) exit 1; above[i] = $i 
   { echo "neighbors share a seed or an answer: $(cat out)"; exit 1; }
 
 # The document may only change where a ticket asks for it.
-[ "$(cksum < week.html)" = '1194967233 8245367' ] || { echo "the document has changed"; exit 1; }
+[ "$(cksum < week.html)" = '2837554436 8245363' ] || { echo "the document has changed"; exit 1; }
 
 # With --letters, each of the sheets' 600 patches gains a tag, and nothing else changes.
 "$PROGRAM" class list.txt -s 18446744073709551615 --week 53 -w 53 --keys --letters -o tagged.html |

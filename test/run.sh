@@ -34,7 +34,7 @@ print_setup='<style>@page { size: landscape; margin: 0 }</style>'
   { echo "the year's sheets have changed"; exit 1; }
 
 # The keys may only change where a ticket asks for it.
-[ "$(cat class/bears/key-*.svg | cksum)" = '1342633795 5210341' ] ||
+[ "$(cat class/bears/key-*.svg | cksum)" = '4275958298 5210333' ] ||
   { echo "the year's keys have changed"; exit 1; }
 
 # A shorter year points out the rest of that one, whatever else the folder has.

@@ -125,7 +125,7 @@ fn check_offer(sheet: View, key: View, patch: Str, is_true: Bool, has_tags: Bool
 // has to be wrong all along its red bar, and no other turn may look better.
 fn check_bar(key: View, patch: Str, mends: [Band]) {
   band = first_millimeter(key, center_of(key, patch))
-  mend = mends.first_where(other => band.colors.has(other.colors[0]))
+  mend = mends.first_where(other => other.middle_rim.any(color => band.middle_rim.has(color)))
     else fail Fault { what: "{patch} has no hole's color" }
 
   // The bar overhangs each end of the break by half a millimeter, which is up to three spots.
