@@ -216,6 +216,28 @@ test "a year that's saved but can't list its folder says so, and still succeeds"
   })
 }
 
+test "a year is saved in a folder whose path ends in a dot" with scenarios {
+  set_time_limit(120s)
+  with_tool(() => {
+    write_file("bears/key-03.svg", "old")
+    printed = "week 1: level 1, seed 7029201\nweek 2: level 5, seed 7029202\n"
+    expect run_command("year bears/. -s 1 -w 2")
+      == CommandResult { stdout: printed, stderr: "{left_alone}: 3\n" }
+    expect run_command("year plain -s 1 -w 2") == CommandResult { stdout: printed }
+    for name in ["sheet-01.svg", "key-01.svg", "sheet-02.svg", "key-02.svg"] {
+      expect saved_file("bears/{name}") == saved_file("plain/{name}")
+    }
+
+    expect read_file("bears/key-03.svg") == "old"
+
+    expect run_command("year new/bears/./. -s 2 -w 1")
+      == CommandResult { stdout: "week 1: level 1, seed 1021701\n" }
+    for page in ["sheet", "key"] {
+      expect saved_file("new/bears/{page}-01.svg") == run_command("{page} -s 1021701").stdout
+    }
+  })
+}
+
 // The seed in the title of a page of a year's first week, or none if it has none.
 fn seed_on(page: Str) -> u64? {
   text = try read_file("bears/{page}-01.svg")
