@@ -105,6 +105,7 @@ A wrong patch's *difference* is the widest break in the pattern that it leaves a
 - That the search finds a puzzle, that the patches are shuffled and from level 3 turned, and that the holes differ in color and take in every pattern.
 - That a seed and a level still give the puzzle that they always did. The first release's checksums of 61 sheets are pinned, in src/sheet.tests and test/run.sh, and cover all but the line that sets a page up for printing. The checksums of 53 keys and the largest class are pinned too, though a key's signs and bars may differ from an earlier release's.
 - That saving replaces only the pages that it names, and that `year` leaves no sheet beside another's key, even if it's stopped or run twice at once.
+- That `year` does the same whether or not its folder's path ends in `/.`.
 - That `year` lists just the later weeks that its folder has pages for.
 
 To solve more sheets than the gate does, such as 80 years of them, which takes a few minutes:

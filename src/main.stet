@@ -1,5 +1,6 @@
 import cli
 import io
+import system { Setting }
 import ./booklet
 import ./key
 import ./level { Level }
@@ -87,7 +88,7 @@ fn run(command: Command) {
   match command {
     :sheet(options) => write_sheet(options)
     :key(options) => write_key(options)
-    :year(folder, options) => save_year(folder.path(), options)
+    :year(folder, options) => save_year("{without_last_dots(folder.setting())}", options)
     :class(list, options) => save_class(list.path(), options)
   }
 }
@@ -100,6 +101,18 @@ fn write_sheet(options: SheetOptions) {
 fn write_key(options: KeyOptions) {
   picture = key.picture(make_puzzle(options.seed, options.level), options.seed)
   io.save_or_print(options.out?.path(), add => add(picture))
+}
+
+// bears/. is the folder bears, but no name can be added to that path, since /./ is a Path's marker.
+fn without_last_dots(folder: Setting) -> Setting {
+  var names = folder.split_settings("/")
+  while names.size > 1 and names[names.size - 1] == "." { _ = names.pop() }
+
+  var shorter = names[0]
+  for name in names[1..] { shorter = "{shorter}/{name}" }
+
+  // That leaves nothing of /., which is the root.
+  if shorter.is_empty() { "{shorter}/" } else { shorter }
 }
 
 fn save_year(folder: Path, options: YearOptions) {

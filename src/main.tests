@@ -216,6 +216,10 @@ test "a year that's saved but can't list its folder says so, and still succeeds"
   })
 }
 
+test "a path of only dots is still the working folder, or the root" {
+  expect without_last_dots("././.") == "." and without_last_dots("/./.") == "/"
+}
+
 test "a year is saved in a folder whose path ends in a dot" with scenarios {
   set_time_limit(120s)
   with_tool(() => {
