@@ -44,6 +44,14 @@ test "a key doesn't take --letters, and isn't saved" with scenarios {
   })
 }
 
+test "a seed that's too large is refused, and nothing is saved" with scenarios {
+  with_tool(() => {
+    expect run_command("sheet -s 18446744073709551616 -o a.svg")
+      == CommandResult { exit_code: 2, stderr: "teddy: --seed is out of range (see --help)\n" }
+    expect read_file("a.svg") is none
+  })
+}
+
 test "a wrong command line is refused" with scenarios {
   (arguments, complaint) = each(
     ("", "a command is needed"),
@@ -96,6 +104,23 @@ test "each page of a year can be made again from its seed and level" with scenar
     for page in ["sheet", "key"] {
       expect read_file("bears/{page}-01.svg") == run_command("{page} -s {first} -l 1").stdout
       expect read_file("bears/{page}-02.svg") == run_command("{page} -s {second} -l 5").stdout
+    }
+  })
+}
+
+test "a year from the largest seed has a sheet and a key for each week" with scenarios {
+  set_time_limit(120s)
+  with_tool(() => {
+    expect run_command("year bears/ -s 18446744073709551615 -w 6") == CommandResult {
+      stdout: "week 1: level 1, seed 5598901\nweek 2: level 2, seed 5598902\n"
+        + "week 3: level 3, seed 5598903\nweek 4: level 4, seed 5598904\n"
+        + "week 5: level 5, seed 5598905\nweek 6: level 5, seed 5598906\n",
+    }
+
+    for week in 1..=6 {
+      for page in ["sheet", "key"] {
+        expect saved_file("bears/{page}-0{week}.svg").contains(", seed 559890{week}</title>")
+      }
     }
   })
 }
@@ -342,6 +367,22 @@ test "each child's level comes from the week's, and every page has the week" wit
   })
 }
 
+test "a year of one week is at level 1, and a child's level moves from that" with scenarios {
+  set_time_limit(120s)
+  with_tool(() => {
+    list = "Ana 2\n\u{a0}Ben\u{3000}, +4\n \t \nCleo, -1\n"
+    pages = class_pages(list, "-s 18446744073709551615 --week 1 -w 1 -o week.html", [
+      "Ana 2: level 1, seed 5598901: 1 = E, 2 = D",
+      "Ben: level 5, seed 5599001: 1 = J, 2 = M, 3 = D, 4 = L, 5 = E",
+      "Cleo: level 1, seed 5599101: 1 = A, 2 = F",
+    ])
+    expect pages.size == 4
+    for index, name in ["Ana 2", "Ben", "Cleo"] {
+      expect says(pages[index], name) and says(pages[3], name)
+    }
+  })
+}
+
 test "with --keys, each child's key follows, and solves that child's sheet" with scenarios {
   set_time_limit(120s)
   with_tool(() => {
@@ -416,6 +457,13 @@ test "a list that's refused names its first bad line, and nothing is saved" with
     ("Ana, 2\n\nBen; 2 \r\nCleo-1\n", "line 3: a level needs a comma before it"),
     ("\u{feff}Ana\nBen\n\u{feff}Ana\n", "line 3: that name is already in the list"),
     ("Ana\n\u{200b}\n\u{200e}, 2\n", "line 3: there's no name before the comma"),
+    ("\n \r\n\u{200b}\n", "line 1: the list has no children"),
+    ("Zoë\nZoe\nZoe\u{308}\n", "line 3: that name is already in the list"),
+    ("{"W".repeat(30)}\n{"M".repeat(31)}\n", "line 2: the name has more than 30 characters"),
+    (
+      "Ana\nBen, 2\u{200b}\n",
+      "line 2: after the comma there can only be 1 to 5, +1 to +4 or -1 to -4",
+    ),
     (
       List.filled_by(41, i => "Child {i + 1}\n").join(""),
       "line 41: the list has more than 40 children",
@@ -428,6 +476,15 @@ test "a list that's refused names its first bad line, and nothing is saved" with
     expect run_command("class list.txt -s 1 --week 1 -o week.html")
       == CommandResult { exit_code: 1, stderr: "teddy: {complaint}\n" }
     expect read_file("week.html") == earlier
+  })
+}
+
+test "a list that's missing is reported, and the earlier week is kept" with scenarios {
+  with_tool(() => {
+    write_file("week.html", "old")
+    expect run_command("class list.txt -s 1 --week 1 -o week.html")
+      == CommandResult { exit_code: 1, stderr: "teddy: \"list.txt\": no such file or folder\n" }
+    expect read_file("week.html") == "old"
   })
 }
 
