@@ -1,14 +1,10 @@
 import cli
 import io
-import ./booklet
+import ./class_command
 import ./key
 import ./level { Level }
 import ./maker { make_puzzle }
-import ./page { answers }
-import ./roster
-import ./seating { seat_class }
 import ./sheet
-import ./year { Week }
 import ./year_command
 
 // Makes missing-patch puzzles for preschoolers, as SVG pages.
@@ -20,7 +16,7 @@ type Command =
   | year(folder: cli.File, year_command.Options)
   // save one week's sheets for a list of children, and their answers, as one HTML file
   // a change to the list can change that child's sheet and every later one
-  | class(list: cli.File, ClassOptions)
+  | class(list: cli.File, class_command.Options)
 
 data SheetOptions {
   seed: u64,         // the number that chooses the bear
@@ -35,15 +31,6 @@ data KeyOptions {
   out: cli.File?,    // save the page here, and don't print it
 }
 
-data ClassOptions {
-  seed: u64,         // the number that chooses the year's bears
-  week: Week,        // which week to make
-  weeks: Week = 36,  // how many weeks the year has
-  keys: Bool,        // add each child's key
-  letters: Bool,     // put each patch's letter on it too, for when it's cut out
-  out: cli.File,     // save the document here
-} where week <= weeks, "--week can't be more than --weeks"
-
 Command is cli.Cli
 
 SheetOptions is cli.Cli {
@@ -52,10 +39,6 @@ SheetOptions is cli.Cli {
 
 KeyOptions is cli.Cli {
   seed as "-s --seed", level as "-l --level", out as "-o --out"
-}
-
-ClassOptions is cli.Cli {
-  seed as "-s --seed", weeks as "-w --weeks", out as "-o --out"
 }
 
 fn main() -> u8 {
@@ -81,7 +64,7 @@ fn run(command: Command) {
     :sheet(options) => write_sheet(options)
     :key(options) => write_key(options)
     :year(folder, options) => year_command.run(folder, options)
-    :class(list, options) => save_class(list.path(), options)
+    :class(list, options) => class_command.run(list.path(), options)
   }
 }
 
@@ -93,42 +76,4 @@ fn write_sheet(options: SheetOptions) {
 fn write_key(options: KeyOptions) {
   picture = key.picture(make_puzzle(options.seed, options.level), options.seed)
   io.save_or_print(options.out?.path(), add => add(picture))
-}
-
-type WouldReplaceList {}
-
-WouldReplaceList is Shown {
-  fn text(self) -> LogLine { "--out names the list itself, which would be lost" }
-}
-
-fn save_class(list: Path, options: ClassOptions) {
-  // Nothing is printed until the file is saved, and nothing is saved for a list that's refused.
-  claim before Console.print(_) { save_document returned _ }
-  claim before save_document(_, _) { roster.parse returned _ }
-
-  children = roster.parse(io.read(list))
-  out = options.out.path()
-  if io.is_same_file(list, out) { fail WouldReplaceList {} }
-
-  week = options.week
-  seats = seat_class(children, year.seed_in(week, options.seed), year.level_in(week, options.weeks))
-  save_document(
-    out,
-    booklet.document(seats, week, has_keys: options.keys, has_tags: options.letters),
-  )
-  for seat in seats {
-    Console.print(
-      "{seat.name}: level {seat.puzzle.level}, seed {seat.seed}: {answers(seat.puzzle)}"
-    )
-  }
-}
-
-// A save's last step, which syncs the folder, can fail when the earlier file is already replaced.
-// That counts as saved, since a failure tells the teacher that the earlier file is still there.
-fn save_document(out: Path, document: Str) {
-  earlier = io.stat(out)
-  io.save(out, document) catch e {
-    if io.stat(out) == earlier or io.read(out) != document.bytes { fail e }
-    Log.line("teddy: the file was saved, but a power cut could undo that: {e}")
-  }
 }
