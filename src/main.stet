@@ -61,19 +61,17 @@ fn main() -> u8 {
 
 fn run(command: Command) {
   match command {
-    :sheet(options) => write_sheet(options)
-    :key(options) => write_key(options)
+    :sheet(SheetOptions { seed, level, letters, out }) => {
+      save_or_print(out, sheet.picture(make_puzzle(seed, level), seed, letters))
+    }
+    :key(KeyOptions { seed, level, out }) => {
+      save_or_print(out, key.picture(make_puzzle(seed, level), seed))
+    }
     :year(folder, options) => year_command.run(folder, options)
     :class(list, options) => class_command.run(list.path(), options)
   }
 }
 
-fn write_sheet(options: SheetOptions) {
-  picture = sheet.picture(make_puzzle(options.seed, options.level), options.seed, options.letters)
-  io.save_or_print(options.out?.path(), add => add(picture))
-}
-
-fn write_key(options: KeyOptions) {
-  picture = key.picture(make_puzzle(options.seed, options.level), options.seed)
-  io.save_or_print(options.out?.path(), add => add(picture))
+fn save_or_print(out: cli.File?, picture: Str) {
+  io.save_or_print(out?.path(), add => add(picture))
 }
