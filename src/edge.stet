@@ -1,17 +1,14 @@
-// What a child sees along a hole's edge when a patch is laid in it. The edge is probed at every
-// quarter of a millimeter, which is called a step.
+// What a child sees along a hole's edge: where a patch breaks the pattern, and whether the hole is
+// fair. The edge is probed at every quarter of a millimeter, which is called a step.
 import ./geometry { Point, Turn, mm }
 import ./swatch { Swatch, half_side }
 
-pub const step = mm / 4
+const step = mm / 4
 const steps_per_side = 2 * half_side / step
 
 // A difference has to be this many steps deep on both sides of the edge. A thinner sliver would be
 // lost in the cutting.
 const visible_depth = mm / step
-
-// A misfit is measured in at least this many strips of a side's first millimeter.
-const min_strips = 50
 
 // Steps clockwise along a side, from its corner.
 pub type Along = Int where 0 <= it <= steps_per_side
@@ -108,53 +105,6 @@ pub fn widest_break(missing: Swatch, patch: Swatch) -> Stretch? {
   }
 
   widest_stretch((side, along) => clashes(missing, patch, side, along))
-}
-
-// How badly the patch fits as a whole: how much of the edge has the wrong shade, averaged over the
-// depth of its first millimeter.
-//
-// This doesn't use probes, since a stripe that ends between two of them can be miscounted all along
-// a side. It works at twice the size, so that there's a point between any two borders.
-pub fn misfit(missing: Swatch, patch: Swatch) -> Int {
-  (large_missing, large_patch) = (missing.doubled(), patch.doubled())
-  area =
-    [0, 1, 2, 3].sum(turn => wrong_at_top(large_missing.turned(turn), large_patch.turned(turn)))
-  area / (4 * mm)
-}
-
-// The area that has the wrong shade in the top side's first millimeter, for doubled swatches.
-// That's cut into level strips, and each strip wherever a border crosses its middle. So the area is
-// exact for level and upright borders, and the strips are thin enough to follow the others closely.
-fn wrong_at_top(missing: Swatch, patch: Swatch) -> Int {
-  (reach, depth) = (2 * half_side, 2 * mm)
-  (corner, below) = (Point { x: -reach, y: -reach }, Point { x: -reach, y: depth - reach })
-  even_cuts = List.filled_by(min_strips, i => i * depth / min_strips)
-  level_cuts = missing.borders(corner, below) + patch.borders(corner, below)
-
-  var area = 0
-  for strip in spans(even_cuts + level_cuts, depth) {
-    y = strip.middle - reach
-    (left, right) = (Point { x: -reach, y }, Point { x: reach, y })
-    for part in spans(missing.borders(left, right) + patch.borders(left, right), 2 * reach) {
-      point = Point { x: part.middle - reach, y }
-      if patch.dye_at(point).shade != missing.dye_at(point).shade { area += part.size * strip.size }
-    }
-  }
-
-  area
-}
-
-type Span { middle: Int, size: Int }
-
-// The parts that the cuts divide a length into.
-fn spans(take cuts: List<Int>, length: Int) -> List<Span> {
-  cuts.extend([0, length])
-  cuts.sort()
-  cuts.dedup()
-  List.filled_by(cuts.size - 1, i => Span {
-    middle: (cuts[i] + cuts[i + 1]) / 2,
-    size: cuts[i + 1] - cuts[i],
-  })
 }
 
 // A hole is fair if the pattern crosses at least two of its sides, so that there's something to

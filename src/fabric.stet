@@ -142,7 +142,8 @@ pub fn Fabric.borders(self, from: Point, to: Point) -> List<Int> {
 }
 
 // Reports after how many steps of `heading` a line meets a dot's rim, or comes even with a side of
-// a block. Each part of `heading` is -1, 0 or 1.
+// a block. The line runs both ways from `start`, so that may be negative. Each part of `heading` is
+// -1, 0 or 1.
 fn Figure.for_each_crossing(
   self,
   start: (Int, Int),
@@ -153,8 +154,14 @@ fn Figure.for_each_crossing(
   (dx, dy) = heading
   match self {
     :block(left, top, right, bottom) => {
-      for side in [left, right] { report((side * thread - start.0) * dx) }
-      for side in [top, bottom] { report((side * thread - start.1) * dy) }
+      // A line never crosses the sides that it's parallel to.
+      if dx != 0 {
+        for side in [left, right] { report((side * thread - start.0) * dx) }
+      }
+
+      if dy != 0 {
+        for side in [top, bottom] { report((side * thread - start.1) * dy) }
+      }
     }
     :dot(x, y, radius) => {
       // These are the roots of a quadratic, a·n² − 2b·n + c.

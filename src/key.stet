@@ -1,9 +1,10 @@
 // The teacher's page: the mended bear, and what's right or wrong with each patch.
 import markup
 import ./draw
-import ./edge { misfit, widest_break }
+import ./edge { widest_break }
 import ./geometry { Point, Rect, Turn, at, mm, origin, undo }
 import ./lettering
+import ./misfit { best_turn }
 import ./page { Page, letter }
 import ./puzzle { Flaw, Puzzle }
 import ./seating { Seat }
@@ -76,17 +77,6 @@ fn marked_patch(place: Place, made: Puzzle, index: Size) -> Html {
     mark,
     svg.text("{svg.bold(letter(index))} {remark}", at(0, 17), 2900),
   ])
-}
-
-// The turn that a teacher would pick by eye. The turn that grades the patch may have many narrow
-// breaks, and look far worse.
-fn best_turn(missing: Swatch, patch: Swatch) -> Turn {
-  claim every turn in 0..4 {
-    misfit(missing, patch.turned(result)) <= misfit(missing, patch.turned(turn))
-  }
-
-  [0, 1, 2, 3].min_by(turn => misfit(missing, patch.turned(turn)))
-    else panic("there are four turns")
 }
 
 // Marks, on the patch as it's printed, the widest break that it leaves after this turn.
