@@ -76,6 +76,22 @@ test "a missing comma is reported before what it does to the name" {
   }
 }
 
+test "a line with two faults is refused for the one that's checked first" {
+  (line, reason) = each<(Text, Reason)>(
+    ("{"\u{200b}".repeat(31)}, 1", Reason.no_name),
+    ("{"W".repeat(30)}\t, 1", Reason.long_name),
+    ("A\tna, 6", Reason.control_char),
+    ("Child 1, 6", Reason.bad_level),
+    ("Child 1", Reason.repeated_name),
+  )
+  expect parse(numbered(40) + line) fails Refusal { line: 41, reason }
+}
+
+test "a tab is blank on a line by itself, but not before a comma" {
+  expect names_in("Ana\n\t") == ["Ana"]
+  expect parse("Ana\n\t, 2") fails Refusal { line: 2, reason: :control_char }
+}
+
 test "blank lines, spaces, Windows line ends and a byte order mark are ignored" {
   expect parse("\u{feff} Ana \r\n\r\n \t \n\u{a0}Ben\u{3000}, +1 \r\nCleo,2\r\n\n")
     == parse("Ana\nBen,+1\nCleo,2")
