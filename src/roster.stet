@@ -67,57 +67,76 @@ spec fn seen(name: Str) -> [Char] {
   name.char_list().filter(c => unicode.category(c) is not :format)
 }
 
+// A line is refused for the first fault that's found, so the order of the checks chooses the
+// message. What's wrong with the line itself comes before how it clashes with the class.
 fn add_line(edit children: List<Child>, bytes: [u8]) {
   claim if can_be_told_apart(old children) { can_be_told_apart(children) }
 
   line = bytes.utf8() else fail Reason.not_utf8
-  if unicode.trim(visible(line)).is_empty() { return }
 
+  // Any white space is blank here, though a name or a level can't have a tab beside it.
+  if shows_only(line, c => c.is_space()) { return }
+
+  child = read_child(line)
+  if children.any(other => look_alike(other.name, child.name)) { fail Reason.repeated_name }
+  if children.size >= max_children { fail Reason.too_many }
+  children.push(child)
+}
+
+fn read_child(line: Str) -> Child {
+  // A missing comma comes first, since it can be why the name is too long or has a tab.
   (before, after) = line.cut(',')
   if after is none and ends_in_level(line) { fail Reason.no_comma }
 
   name = without_spaces(before)
-  if without_formats(name).all(is_space) { fail Reason.no_name }
+  check_name(name)
+
+  spelling = without_spaces(after else "")
+  if spelling.is_empty() { return Child { name, adjustment: :moved(0) } }
+  adjustment = adjustment_for(spelling) else fail Reason.bad_level
+  Child { name, adjustment }
+}
+
+fn check_name(name: Str) {
+  if shows_only(name, is_space_separator) { fail Reason.no_name }
   if name.char_count() > max_name_chars { fail Reason.long_name }
   if name.chars.any(c => unicode.category(c) is :control) { fail Reason.control_char }
-  adjustment = adjustment_for(without_spaces(after else "")) else fail Reason.bad_level
-
-  // An accent may be typed with its letter or after it, and the two look the same.
-  if children.any(child => unicode.nfc(visible(child.name)) == unicode.nfc(visible(name))) {
-    fail Reason.repeated_name
-  }
-
-  if children.size >= max_children { fail Reason.too_many }
-  children.push(Child { name, adjustment })
 }
 
-// Leaves out format characters, such as a zero-width space, and then the spaces at either end. This
-// is only for judging a line. A name keeps its format characters, since some scripts need them.
-fn visible(part: Str) -> Text { without_spaces(Text.from_chars(without_formats(part))) }
+// An accent may be typed with its letter or after it, and the two look the same.
+fn look_alike(a: Str, b: Str) -> Bool { unicode.nfc(visible(a)) == unicode.nfc(visible(b)) }
 
-fn without_formats(part: Str) -> List<Char> {
-  part.char_list().filter(c => unicode.category(c) is not :format)
-}
-
-fn is_space(c: Char) -> Bool { unicode.category(c) is :space_separator }
-
-fn without_spaces(part: Str) -> Str { unicode.trim_where(part, is_space) }
-
-// A bare number doesn't count, since "Child 2" is a name.
-fn ends_in_level(line: Str) -> Bool {
-  trimmed = visible(line)
-  if trimmed.bytes.last_items(2) is ['+' | '-', '1'..='4'] { return true }
-
-  (_, some(ending)) = trimmed.cut_last(';') else return false
-  without_spaces(ending).bytes is ['1'..='5']
-}
-
-fn adjustment_for(part: Str) -> Adjustment? {
-  match part.bytes {
-    [] => :moved(0)
+fn adjustment_for(spelling: [u8]) -> Adjustment? {
+  match spelling {
     [digit] if digit is '1'..='5' => :fixed(Int(digit) - '0')
     ['+', digit] if digit is '1'..='4' => :moved(Int(digit) - '0')
     ['-', digit] if digit is '1'..='4' => :moved('0' - Int(digit))
     else => none
   }
 }
+
+// A number without a sign only counts after a semicolon, since "Child 2" is a name.
+fn ends_in_level(line: Str) -> Bool {
+  shown = visible(line)
+  if adjustment_for(shown.bytes.last_items(2)) is some(:moved(_)) { return true }
+
+  (_, some(ending)) = shown.cut_last(';') else return false
+  adjustment_for(without_spaces(ending)) is some(:fixed(_))
+}
+
+fn shows_only(part: Str, is_blank: pure fn(Char) -> Bool) -> Bool {
+  without_formats(part).all(is_blank)
+}
+
+// This is only for judging a line. A name keeps its format characters, as some scripts need them.
+fn visible(part: Str) -> Text { without_spaces(Text.from_chars(without_formats(part))) }
+
+// Format characters, such as a zero-width space, show nothing of their own.
+fn without_formats(part: Str) -> List<Char> {
+  part.char_list().filter(c => unicode.category(c) is not :format)
+}
+
+fn without_spaces(part: Str) -> Str { unicode.trim_where(part, is_space_separator) }
+
+// A space of any width, but not a tab or a line's end.
+fn is_space_separator(c: Char) -> Bool { unicode.category(c) is :space_separator }
