@@ -69,7 +69,7 @@ fn answer_page(seats: [Seat], week: Week) -> Html {
     contents.push(row(20 * mm + pitch * (index + 1), name, cells))
   }
 
-  svg.page(contents)
+  svg.embedded(contents)
 }
 
 fn row(baseline: Int, name: Html, cells: [Html]) -> Html {

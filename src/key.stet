@@ -5,7 +5,7 @@ import ./edge { widest_break }
 import ./geometry { Point, Rect, Turn, at, mm, origin, undo }
 import ./lettering
 import ./misfit { best_turn }
-import ./page { Page, letter }
+import ./page { Layout, letter }
 import ./puzzle { Flaw, Puzzle }
 import ./seating { Seat }
 import ./svg { Place }
@@ -13,20 +13,20 @@ import ./swatch { Swatch, half_side }
 import ./year { Week }
 
 pub fn picture(made: Puzzle, seed: u64) -> Text uses nothing {
-  layout(:own_file, made, []).picture(made, seed)
+  layout(:standalone, made, []).picture(made, seed)
 }
 
 // The key to a child's sheet, as the page with this number in the class's document.
 pub fn named(seat: Seat, week: Week, number: Int) -> Html uses nothing {
   // The name goes between the title and the answers.
   name = lettering.name(seat.name, Point { x: 224 * mm, y: 20_800 }, 3300, page.name_room)
-  named_page = layout(:page(number), seat.puzzle, [name, page.week_label(week)])
-  svg.page(named_page.contents(seat.puzzle, seat.seed))
+  named_page = layout(:embedded(number), seat.puzzle, [name, page.week_label(week)])
+  svg.embedded(named_page.contents(seat.puzzle, seat.seed))
 }
 
-fn layout(place: Place, made: Puzzle, take heading: List<Html>) -> Page {
+fn layout(place: Place, made: Puzzle, take heading: List<Html>) -> Layout {
   heading.push(page.subtitle(page.answers(made)))
-  Page {
+  Layout {
     place,
     title: "The Mended Bear",
     heading,
@@ -40,7 +40,7 @@ fn layout(place: Place, made: Puzzle, take heading: List<Html>) -> Page {
 // What a key's file holds while its sheet is being saved.
 pub fn unfinished() -> Text {
   advice = "Run teddy year again, or run teddy key with the seed and level that the sheet shows."
-  svg.document("Unfinished key", [
+  svg.standalone("Unfinished key", [
     svg.text(svg.bold("This key wasn't finished"), at(140, 95), 6800),
     svg.text("{advice}", at(140, 110), 4 * mm),
   ])

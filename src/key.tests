@@ -12,7 +12,7 @@ test "a patch is drawn in the colors that the rules see" {
   for turn in 0..4 {
     for is_mirrored in [false, true] {
       patch = Swatch { fabric, center: at(-37, 52), is_mirrored, turn }
-      view = View(svg.document("", [draw.loose_patch(:own_file, 0, patch)]))
+      view = View(svg.standalone("", [draw.loose_patch(:standalone, 0, patch)]))
       for y in -11_993..12_000 by 1990 {
         for x in -11_996..12_000 by 1990 {
           spot = Spot { x: F64(x) / 1000.0, y: F64(y) / 1000.0 }
@@ -51,7 +51,8 @@ test "the key's bear is the sheet's, with each hole in one fabric and mended" {
   set_time_limit(120s)
   made = make_puzzle(13, each(1, 5))
   (sheet_view, key_view) = (View(sheet.picture(made, 13)), View(picture(made, 13)))
-  uncut = View(svg.document("", [svg.moved(at(91, 91), [draw.whole_bear(:own_file, made.bear)])]))
+  uncut =
+    View(svg.standalone("", [svg.moved(at(91, 91), [draw.whole_bear(:standalone, made.bear)])]))
   centers = made.holes.map(hole => Spot {
     x: 91.0 + F64(hole.center.x) / 1000.0,
     y: 91.0 + F64(hole.center.y) / 1000.0,

@@ -14,7 +14,7 @@ const columns = 3
 pub const name_room = 84 * mm
 
 // What's drawn at each hole and for each patch is centered on the origin.
-pub data Page {
+pub data Layout {
   place: Place,
   title: Text,
   heading: List<Html>,
@@ -23,11 +23,11 @@ pub data Page {
   patches: List<Html>,
 }
 
-pub fn Page.picture(self, made: Puzzle, seed: u64) -> Text {
-  svg.document("{@title}. {grade(made)}, seed {seed}", @contents(made, seed))
+pub fn Layout.picture(self, made: Puzzle, seed: u64) -> Text {
+  svg.standalone("{@title}. {grade(made)}, seed {seed}", @contents(made, seed))
 }
 
-pub fn Page.contents(self, made: Puzzle, seed: u64) -> List<Html> {
+pub fn Layout.contents(self, made: Puzzle, seed: u64) -> List<Html> {
   var on_bear: List<Html> = [draw.whole_bear(@place, made.bear)]
   for index, hole in made.holes { on_bear.push(svg.moved(hole.center, [@holes[index]])) }
 

@@ -3,7 +3,7 @@ import markup
 import ./draw
 import ./geometry { at, mm }
 import ./lettering
-import ./page { Page, letter }
+import ./page { Layout, letter }
 import ./puzzle { Puzzle }
 import ./seating { Seat }
 import ./svg { Place }
@@ -11,7 +11,7 @@ import ./year { Week }
 
 // With `has_tags`, each patch carries its letter, as well as having it underneath.
 pub fn picture(made: Puzzle, seed: u64, has_tags: Bool = false) -> Text uses nothing {
-  layout(:own_file, made, [page.subtitle("Name " + "_".repeat(28))], has_tags).picture(made, seed)
+  layout(:standalone, made, [page.subtitle("Name " + "_".repeat(28))], has_tags).picture(made, seed)
 }
 
 // A child's own sheet, as the page with this number in the class's document.
@@ -22,11 +22,13 @@ pub fn named(seat: Seat, week: Week, number: Int, has_tags: Bool = false) -> Htm
     svg.stroked(svg.polygon([at(181, 28), at(267, 28)]), 200),
     page.week_label(week),
   ]
-  svg.page(layout(:page(number), seat.puzzle, heading, has_tags).contents(seat.puzzle, seat.seed))
+  svg.embedded(
+    layout(:embedded(number), seat.puzzle, heading, has_tags).contents(seat.puzzle, seat.seed)
+  )
 }
 
-fn layout(place: Place, made: Puzzle, take heading: List<Html>, has_tags: Bool) -> Page {
-  Page {
+fn layout(place: Place, made: Puzzle, take heading: List<Html>, has_tags: Bool) -> Layout {
+  Layout {
     place,
     title: "Patch the Teddy Bear",
     heading,

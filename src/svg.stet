@@ -14,12 +14,13 @@ const page_height = 210 * mm
 // size of paper, so that the printer's own is used, and nothing has to be scaled to fit that.
 pub const print_setup: Html = `<style>@page { size: landscape; margin: 0 }</style>`
 
-pub fn document(title: Str, contents: [Html]) -> Text {
+// A whole SVG file.
+pub fn standalone(title: Str, contents: [Html]) -> Text {
   picture("<title>{title}</title>\n{print_setup}\n", contents).xml() + "\n"
 }
 
-// A page to put in an HTML document.
-pub fn page(contents: [Html]) -> Html { picture("", contents) }
+// A picture to put in an HTML document.
+pub fn embedded(contents: [Html]) -> Html { picture("", contents) }
 
 fn picture(head: Html, contents: [Html]) -> Html {
   (width, height) = (length(page_width), length(page_height))
@@ -38,20 +39,20 @@ pub fn moved(to: Point, contents: [Html]) -> Html {
   "<g transform=\"translate({length(to.x)} {length(to.y)})\">{contents}</g>"
 }
 
-// A picture is a file by itself, or the page with this number in a longer document.
-pub type Place = own_file | page(Int)
+// A picture is a file by itself, or is embedded in a longer document.
+pub type Place = standalone | embedded(page_number: Int)
 
 // The name and the index have to be unique in the picture. The pages of a document share their ids,
 // so without the page's number, a browser would cut every bear to the first one's shape.
 pub fn clipped(place: Place, name: Literal, index: Int, path: Str, contents: Html) -> Html {
-  match place {
-    :own_file => """
-      <clipPath id="{name}-{index}"><path d="{path}"/></clipPath><g clip-path="url(#{name}-{index})">{contents}</g>
-      """
-    :page(number) => """
-      <clipPath id="page-{number}-{name}-{index}"><path d="{path}"/></clipPath><g clip-path="url(#page-{number}-{name}-{index})">{contents}</g>
-      """
+  // Html refuses a Text inside url(), so the opening tag has to spell out the id.
+  (id, opening): (Text, Html) = match place {
+    :standalone => ("{name}-{index}", "<g clip-path=\"url(#{name}-{index})\">")
+    :embedded(number) =>
+      ("page-{number}-{name}-{index}", "<g clip-path=\"url(#page-{number}-{name}-{index})\">")
   }
+
+  "<clipPath id=\"{id}\"><path d=\"{path}\"/></clipPath>{opening}{contents}</g>"
 }
 
 pub fn filled(path: Str, fill: Color) -> Html { "<path d=\"{path}\" fill=\"{color(fill)}\"/>" }
@@ -100,7 +101,7 @@ pub fn circle(center: Point, radius: Int) -> Text {
 expect [0, 24 * mm, -250, 12_345].map(n => length(n)) == ["0", "24", "-0.25", "12.345"]
 
 test "a clip has an id of its own on each page, and is used by that id" {
-  (place, id) = each((Place.own_file, "piece-3"), (Place.page(12), "page-12-piece-3"))
+  (place, id) = each((Place.standalone, "piece-3"), (Place.embedded(12), "page-12-piece-3"))
   source = clipped(place, "piece", 3, "M0 0Z", "").into_text()
   expect source.contains(" id=\"{id}\"") and source.contains("url(#{id})")
 }
