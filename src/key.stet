@@ -3,7 +3,6 @@ import markup
 import ./draw
 import ./edge { widest_break }
 import ./geometry { Point, Rect, Turn, at, mm, origin, undo }
-import ./lettering
 import ./misfit { best_turn }
 import ./page { Layout, letter }
 import ./puzzle { Flaw, Puzzle }
@@ -18,10 +17,8 @@ pub fn picture(made: Puzzle, seed: u64) -> Text uses nothing {
 
 // The key to a child's sheet, as the page with this number in the class's document.
 pub fn named(seat: Seat, week: Week, number: Int) -> Html uses nothing {
-  // The name goes between the title and the answers.
-  name = lettering.name(seat.name, Point { x: 224 * mm, y: 20_800 }, 3300, page.name_room)
-  named_page = layout(:embedded(number), seat.puzzle, [name, page.week_label(week)])
-  svg.embedded(named_page.contents(seat.puzzle, seat.seed))
+  heading: List<Html> = [page.small_name(seat.name), page.week_label(week)]
+  svg.embedded(layout(:embedded(number), seat.puzzle, heading).contents(seat.puzzle, seat.seed))
 }
 
 fn layout(place: Place, made: Puzzle, take heading: List<Html>) -> Layout {

@@ -1,8 +1,7 @@
 // The child's page: the bear with its holes, and the patches to choose from.
 import markup
 import ./draw
-import ./geometry { at, mm }
-import ./lettering
+import ./geometry { at }
 import ./page { Layout, letter }
 import ./puzzle { Puzzle }
 import ./seating { Seat }
@@ -16,12 +15,7 @@ pub fn picture(made: Puzzle, seed: u64, has_tags: Bool = false) -> Text uses not
 
 // A child's own sheet, as the page with this number in the class's document.
 pub fn named(seat: Seat, week: Week, number: Int, has_tags: Bool = false) -> Html uses nothing {
-  heading: List<Html> = [
-    svg.text("Name", at(178, 26), 4 * mm, :end),
-    lettering.name(seat.name, at(224, 26), 4 * mm, page.name_room),
-    svg.stroked(svg.polygon([at(181, 28), at(267, 28)]), 200),
-    page.week_label(week),
-  ]
+  heading: List<Html> = [page.name_line(seat.name), page.week_label(week)]
   svg.embedded(
     layout(:embedded(number), seat.puzzle, heading, has_tags).contents(seat.puzzle, seat.seed)
   )
