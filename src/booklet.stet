@@ -5,7 +5,7 @@ import ./key
 import ./lettering
 import ./page
 import ./seating { Seat }
-import ./sheet
+import ./sheet { Letters }
 import ./svg
 import ./year { Week }
 
@@ -20,12 +20,10 @@ const style: Html = """
   </style>
   """
 
-pub fn document(seats: [Seat], week: Week, has_keys: Bool, has_tags: Bool = false) -> Text
+pub fn document(seats: [Seat], week: Week, has_keys: Bool, letters: Letters = :underneath) -> Text
     uses nothing {
   var pages = List<Html>()
-  for seat in seats {
-    pages.push(sheet.named(seat, week, pages.size + 1, has_tags))
-  }
+  for seat in seats { pages.push(sheet.named(seat, week, pages.size + 1, letters)) }
 
   pages.push(answer_page(seats, week))
   if has_keys {

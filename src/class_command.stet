@@ -5,6 +5,7 @@ import ./booklet
 import ./page { answers }
 import ./roster
 import ./seating { seat_class }
+import ./sheet { Letters }
 import ./year { Week }
 
 pub data Options {
@@ -37,10 +38,8 @@ pub fn run(list: Path, options: Options) {
 
   week = options.week
   seats = seat_class(children, year.seed_in(week, options.seed), year.level_in(week, options.weeks))
-  save_document(
-    out,
-    booklet.document(seats, week, has_keys: options.keys, has_tags: options.letters),
-  )
+  letters = Letters.from_option(options.letters)
+  save_document(out, booklet.document(seats, week, options.keys, letters))
   for seat in seats {
     Console.print(
       "{seat.name}: level {seat.puzzle.level}, seed {seat.seed}: {answers(seat.puzzle)}"

@@ -44,13 +44,14 @@ pub fn unfinished() -> Text {
 }
 
 // This sews in the patch that was offered, so the picture itself shows that the answer is right.
+// A round badge on it has the patch's letter.
 fn mend(place: Place, made: Puzzle, hole: Size) -> Html {
   answer = made.answer(hole)
-  tag = svg.circle(origin, 3500)
+  badge = svg.circle(origin, 3500)
   Html.join([
     draw.sewn_patch(place, hole, made.patches[answer.patch].swatch.turned(answer.turn)),
-    svg.filled(tag, svg.white),
-    svg.stroked(tag, 300),
+    svg.filled(badge, svg.white),
+    svg.stroked(badge, 300),
     svg.text(svg.bold(letter(answer.patch)), Point { x: 0, y: 1500 }, 4200),
   ])
 }

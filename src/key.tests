@@ -35,7 +35,7 @@ test "a sheet with tags has the same answers, and every wrong patch still shows 
   set_time_limit(120s)
   level = each(1..=5)
   made = make_puzzle(11, level)
-  check_pages(sheet.picture(made, 11, has_tags: true), picture(made, 11), 11, level, has_tags: true)
+  check_pages(sheet.picture(made, 11, :tagged), picture(made, 11), 11, level, has_tags: true)
 }
 
 // In the first two, a pair of borders crosses a hole's edge 0.2 mm apart. In the third, one lay
@@ -64,9 +64,9 @@ test "the key's bear is the sheet's, with each hole in one fabric and mended" {
       color = uncut.color_at(spot)
       is_in_hole =
         centers.any(center => (spot.x - center.x).abs() < 12.0 and (spot.y - center.y).abs() < 12.0)
-      is_on_tag = centers.any(center => (spot.x - center.x).hypot(spot.y - center.y) < 3.5)
+      is_on_badge = centers.any(center => (spot.x - center.x).hypot(spot.y - center.y) < 3.5)
       expect sheet_view.color_at(spot) == if is_in_hole { 0xffffff } else { color }
-      expect key_view.color_at(spot) == if is_on_tag { 0xffffff } else { color }
+      expect key_view.color_at(spot) == if is_on_badge { 0xffffff } else { color }
     }
   }
 

@@ -4,7 +4,7 @@ import ./class_command
 import ./key
 import ./level { Level }
 import ./maker { make_puzzle }
-import ./sheet
+import ./sheet { Letters }
 import ./year_command
 
 // Makes missing-patch puzzles for preschoolers, as SVG pages.
@@ -62,7 +62,10 @@ fn main() -> u8 {
 fn run(command: Command) {
   match command {
     :sheet(SheetOptions { seed, level, letters, out }) => {
-      save_or_print(out, sheet.picture(make_puzzle(seed, level), seed, letters))
+      save_or_print(
+        out,
+        sheet.picture(make_puzzle(seed, level), seed, Letters.from_option(letters)),
+      )
     }
     :key(KeyOptions { seed, level, out }) => {
       save_or_print(out, key.picture(make_puzzle(seed, level), seed))

@@ -47,7 +47,7 @@ fn micrometers(length: F64) -> Int { (1000.0 * length).round().to_int() else pan
 test "a millimeter on each side of an edge is drawn as the rules see it" {
   set_time_limit(120s)
   made = make_puzzle(15, each(1, 5))
-  view = View(picture(made, 15, has_tags: each(false, true)))
+  view = View(picture(made, 15, each(Letters.all)))
   for depth in [0.01, 0.25, 0.5, 0.75, 1.0] {
     for index, hole in made.holes {
       expect shows(view, "{index + 1}", 12.0 + depth, hole.missing())

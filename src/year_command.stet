@@ -4,7 +4,7 @@ import io
 import system { Setting }
 import ./key
 import ./maker { make_puzzle }
-import ./sheet
+import ./sheet { Letters }
 import ./year { Week }
 
 pub data Options {
@@ -17,6 +17,8 @@ pub Options is cli.Cli { seed as "-s --seed", weeks as "-w --weeks" }
 
 pub fn run(given: cli.File, options: Options) {
   folder: Path = "{without_last_dots(given.setting())}"
+  letters = Letters.from_option(options.letters)
+
   io.make_folders(folder)
   _lock = io.lock("{folder}/")  // Two runs at once could leave one's sheet with the other's key.
   for week in 1..=options.weeks {
@@ -26,7 +28,7 @@ pub fn run(given: cli.File, options: Options) {
 
     // An earlier year's key goes first, so that it's never beside the new sheet, even if we stop.
     io.save(key_file, key.unfinished())
-    io.save("{folder}/{year.sheet_name(week)}", sheet.picture(made, seed, options.letters))
+    io.save("{folder}/{year.sheet_name(week)}", sheet.picture(made, seed, letters))
     io.save(key_file, key.picture(made, seed))
     Console.print("week {week}: level {made.level}, seed {seed}")
   }

@@ -85,11 +85,11 @@ fn solve(sheet: View, hole: Str, letters: [Text], patch_rims: [List<Int>], least
   found[0]
 }
 
-// The key has to tag the hole with the patch that fits, say how to turn that, and sew it in.
+// The key has to name the patch that fits on the hole's badge, say how to turn it, and sew it in.
 fn check_mend(sheet: View, key: View, found: Solution, has_tags: Bool) {
   Solution { hole, patch, turns } = found
   center = center_of(sheet, hole)
-  ensure(key.captions_at(center) == [patch], "hole {hole} isn't tagged {patch}")
+  ensure(key.captions_at(center) == [patch], "hole {hole}'s badge isn't {patch}")
 
   remarks = key.captions_at(center_of(sheet, patch))
   advised = turns.first_where(turn => remarks == ["{patch} hole {hole}{advice[turn]}"])
