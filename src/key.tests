@@ -1,11 +1,25 @@
 // The proofs stop at the puzzle. These tests look at the pages that are drawn from it.
 import ./fabric { Fabric, Grain, Motif }
+import ./level { Level }
 import ./maker { make_puzzle }
 import ./roster
 import ./seating { seat_class }
-import ./sheet
-import /test/solver { check_pages, named_turn, rim, signs }
+import ./sheet { Letters }
+import /test/solver { check_pages, named_turn, red, rim, signs, turned }
 import /test/viewer { Spot, View }
+
+// A puzzle's sheet and its key.
+fn pages_for(seed: u64, level: Level, letters: Letters = :underneath) -> (Text, Text) {
+  made = make_puzzle(seed, level)
+  (sheet.picture(made, seed, letters), picture(made, seed))
+}
+
+// Has the solver check a puzzle's two pages, and returns the key.
+fn checked_key(seed: u64, level: Level, letters: Letters = :underneath) -> Text {
+  (sheet_page, key_page) = pages_for(seed, level, letters)
+  check_pages(sheet_page, key_page, seed, level, has_tags: letters is :tagged)
+  key_page
+}
 
 test "a patch is drawn in the colors that the rules see" {
   fabric = Fabric { motif: each(Motif.all), colorway: :plum, grain: each(Grain.all), thread: 650 }
@@ -26,16 +40,12 @@ test "a patch is drawn in the colors that the rules see" {
 // test/many_sheets.stet does this for many more seeds.
 test "trying every patch of a printed sheet every way round finds the key's answers, and no others" {
   set_time_limit(120s)
-  (seed, level) = (u64(each(11, 12)), each(1..=5))
-  made = make_puzzle(seed, level)
-  check_pages(sheet.picture(made, seed), picture(made, seed), seed, level)
+  _ = checked_key(each(11, 12), each(1..=5))
 }
 
 test "a sheet with tags has the same answers, and every wrong patch still shows its break" {
   set_time_limit(120s)
-  level = each(1..=5)
-  made = make_puzzle(11, level)
-  check_pages(sheet.picture(made, 11, :tagged), picture(made, 11), 11, level, has_tags: true)
+  _ = checked_key(11, each(1..=5), :tagged)
 }
 
 // In the first two, a pair of borders crosses a hole's edge 0.2 mm apart. In the third, one lay
@@ -43,8 +53,7 @@ test "a sheet with tags has the same answers, and every wrong patch still shows 
 test "slanting borders don't mislead the solver" {
   set_time_limit(120s)
   (seed, level) = each((u64(271), 1), (u64(255), 4), (u64(5_074_616), 2))
-  made = make_puzzle(seed, level)
-  check_pages(sheet.picture(made, seed), picture(made, seed), seed, level)
+  _ = checked_key(seed, level)
 }
 
 test "the key's bear is the sheet's, with each hole in one fabric and mended" {
@@ -79,9 +88,7 @@ test "the key's bear is the sheet's, with each hole in one fabric and mended" {
 // In the second, a stripe ends exactly on patch B's edge.
 test "a red bar lies where its patch disagrees, when that's turned to fit best" {
   set_time_limit(120s)
-  seed = u64(each(14, 3_849_049))
-  made = make_puzzle(seed, 5)
-  check_pages(sheet.picture(made, seed), picture(made, seed), seed, 5)
+  _ = checked_key(each(14, 3_849_049), 5)
 }
 
 test "a stripe that ends on a patch's edge doesn't hide its best turn" {
@@ -94,37 +101,29 @@ test "a wrong patch's turn goes by the whole of its first millimeter" {
   set_time_limit(120s)
   (seed, level, patch, turn) =
     each((910_060, 5, "J", 3), (910_504, 2, "H", 0), (910_228, 2, "A", 2))
-  made = make_puzzle(u64(seed), level)
-  key_page = picture(made, u64(seed))
-  expect named_turn(View(key_page), patch) == turn
-  check_pages(sheet.picture(made, u64(seed)), key_page, u64(seed), level)
+  expect named_turn(View(checked_key(u64(seed), level)), patch) == turn
 }
 
 // Turned left, A disagrees with 12 mm of hole 2's edge, and any other way with over twice that.
-test "a red bar isn't where the pattern continues, once its patch is turned the obvious way" {
+// F gets 48 mm of it wrong as printed. A half turn looks about as good, with 52 mm, but has its
+// break on a side that matches as printed.
+test "a patch disagrees at its red bar, once it's turned the obvious way, as the key says" {
   set_time_limit(120s)
-  made = make_puzzle(29, 4)
-  (sheet_view, key_view) = (View(sheet.picture(made, 29)), View(picture(made, 29)))
-  (hole_rim, patch_rim) = (rim(sheet_view, "2", 12.001), rim(key_view, "A", 11.999))
+  (seed, level, patch, turn, wrong_spots, answers) =
+    each((29, 4, "A", 3, 7, "1 = J, 2 = K, 3 = F, 4 = I"), (25, 1, "F", 0, 27, "1 = E, 2 = C"))
+  (sheet_page, key_page) = pages_for(u64(seed), level)
+  key_view = View(key_page)
+  expect named_turn(key_view, patch) == turn
+  expect key_view.captions.any(caption => caption.words == answers)
 
-  // The bar overhangs each end of the break by half a millimeter.
-  bar_start = rim(key_view, "A", 13.0).find(0xe01b24) else panic("there's no bar")
-  for i in bar_start + 3..bar_start + 10 { expect patch_rim[i] != hole_rim[(i + 3 * 120) % 480] }
-}
+  // The bar is on the patch as it's printed, so this turns the hole the other way.
+  hole_rim = turned(rim(View(sheet_page), "2", 12.001), undo(turn))
+  patch_rim = rim(key_view, patch, 11.999)
 
-// In hole 2, F gets 48 mm of the edge wrong as printed. A half turn looks about as good, with 52
-// mm, but has its break on a side that matches as printed.
-test "a patch disagrees at its red bar, once it's turned as the key says" {
-  set_time_limit(120s)
-  made = make_puzzle(25, 1)
-  (sheet_view, key_view) = (View(sheet.picture(made, 25)), View(picture(made, 25)))
-  (hole_rim, patch_rim) = (rim(sheet_view, "2", 12.001), rim(key_view, "F", 11.999))
-  turn = named_turn(key_view, "F")
-
-  bar_start = rim(key_view, "F", 13.0).find(0xe01b24) else panic("there's no bar")
-  for i in bar_start + 3..bar_start + 30 { expect patch_rim[i] != hole_rim[(i + turn * 120) % 480] }
-  expect turn == 0
-  expect key_view.captions.any(caption => caption.words == "1 = E, 2 = C")
+  // The bar overhangs each end of the break by half a millimeter, which is up to three spots.
+  bar_start = rim(key_view, patch, 13.0).find(red) else panic("there's no bar")
+  break_start = bar_start + 3
+  for i in break_start..break_start + wrong_spots { expect patch_rim[i] != hole_rim[i] }
 }
 
 test "a wrong patch's turn is named on the fullest level too" {

@@ -25,8 +25,11 @@ const grades = [
 const inside_edge = 12.0 - 1e-9
 const outside_edge = 12.0 + 1e-9
 
+// A ring around a square has a spot at every 0.2 mm of each side.
+const spots_per_side = 120
+
 const white = 0xffffff
-const red = 0xe01b24
+pub const red = 0xe01b24
 const advice = ["", ", turn right", ", half turn", ", turn left"]
 
 // The sign for each turn of a wrong patch, and the words that have to explain it on the key.
@@ -136,7 +139,7 @@ fn check_bar(key: View, patch: Str, mends: [Band]) {
 
   turn = named_turn(key, patch)
   ensure(
-    bar.all(i => band.middle_rim[i] != mend.middle_rim[(i + 120 * turn) % 480]),
+    bar.all(i => band.middle_rim[i] != mend.middle_rim[(i + spots_per_side * turn) % colors.size]),
     "{patch} fits at its bar after the {turn} quarter turns that the key gives it",
   )
 
@@ -222,7 +225,9 @@ pub fn ring(view: View, label: Str, reach: F64) -> List<Spot> {
 }
 
 fn ring_around(center: Spot, reach: F64) -> List<Spot> {
-  List.filled_by(4 * 120, i => on_side(center, i / 120, F64(i % 120) * 0.2 - 11.9003, reach))
+  List.filled_by(4 * spots_per_side, i => {
+    on_side(center, i / spots_per_side, F64(i % spots_per_side) * 0.2 - 11.9003, reach)
+  })
 }
 
 fn on_side(center: Spot, side: Int, along: F64, reach: F64) -> Spot {
@@ -239,7 +244,7 @@ fn center_of(view: View, label: Str) -> Spot {
 }
 
 // The colors around a square, after a number of quarter turns clockwise.
-fn turned(colors: [Int], turn: Int) -> List<Int> {
+pub fn turned(colors: [Int], turn: Int) -> List<Int> {
   List.filled_by(colors.size, i => colors[(i - colors.size / 4 * turn).floor_mod(colors.size)])
 }
 
@@ -251,7 +256,7 @@ fn gray(color: Int) -> Int {
 fn mismatch(hole_rim: [Int], patch_rim: [Int]) -> Int {
   var longest = 0, run = 0
   for i, color in hole_rim {
-    if i % 120 == 0 { run = 0 }
+    if i % spots_per_side == 0 { run = 0 }
     contrast = (gray(color) - gray(patch_rim[i])).abs()
     run = if contrast >= 60 { run + 2 } else { 0 }
     longest = max(longest, run)
