@@ -2,8 +2,6 @@ import ./roster
 import ./seating { seat_class }
 import /test/viewer { View, pages_of }
 
-fn words_on(picture: Str) -> List<Text> { View(picture).captions.map(caption => caption.words) }
-
 fn ana_and_ben() -> List<Seat> { seat_class(roster.parse("Ana\nBen"), 7_029_201, 1) }
 
 test "the sheets come first, then the answers, and then any keys" {
@@ -21,8 +19,8 @@ test "the sheets come first, then the answers, and then any keys" {
   pages = pages_of(document(ana_and_ben(), 1, has_keys))
   expect pages.size == expected.size
   for index, (title, name) in expected {
-    words = words_on(pages[index])
-    expect words.has(title) and words.has(name)
+    view = View(pages[index])
+    expect view.says(title) and view.says(name)
   }
 }
 

@@ -12,8 +12,13 @@ fn class_pages(list: Str, options: Str, lines: [Text]) -> List<Text> {
   pages_of(saved_file("week.html"))
 }
 
-fn says(picture: Str, words: Str) -> Bool {
-  View(picture).captions.any(caption => caption.words == words)
+// The pages have to be a sheet for each name, and then the answers, which have every name.
+fn expect_named(pages: [Text], names: [Str]) {
+  expect pages.size == names.size + 1
+  answer_page = View(pages[names.size])
+  for index, name in names {
+    expect View(pages[index]).says(name) and answer_page.says(name)
+  }
 }
 
 test "a class gets a named sheet for each child, and a page of answers" with scenarios {
@@ -26,10 +31,7 @@ test "a class gets a named sheet for each child, and a page of answers" with sce
       "Cleo: level 1, seed 7029501: 1 = C, 2 = E",
       "Dev: level 1, seed 7029601: 1 = F, 2 = C",
     ])
-    expect pages.size == 5
-    for index, name in ["Ana", "Ben", "Cleo", "Dev"] {
-      expect says(pages[index], name) and says(pages[4], name)
-    }
+    expect_named(pages, ["Ana", "Ben", "Cleo", "Dev"])
 
     check_pages(pages[2], run_command("key -s 7029501 -l 1").stdout, 7_029_501, 1)
   })
@@ -60,8 +62,8 @@ test "each child's level comes from the week's, and every page has the week" wit
       "Eli: level 5, seed 5258018: 1 = C, 2 = G, 3 = K, 4 = B, 5 = J",
       "Fay: level 1, seed 5258118: 1 = D, 2 = F",
     ])
-    expect pages.size == 7 and pages[..6].all(picture => says(picture, "Week 18"))
-    expect says(pages[6], "Answers for Week 18")
+    expect pages.size == 7 and pages[..6].all(picture => View(picture).says("Week 18"))
+    expect View(pages[6]).says("Answers for Week 18")
   })
 }
 
@@ -74,10 +76,7 @@ test "a year of one week is at level 1, and a child's level moves from that" wit
       "Ben: level 5, seed 5599001: 1 = J, 2 = M, 3 = D, 4 = L, 5 = E",
       "Cleo: level 1, seed 5599101: 1 = A, 2 = F",
     ])
-    expect pages.size == 4
-    for index, name in ["Ana 2", "Ben", "Cleo"] {
-      expect says(pages[index], name) and says(pages[3], name)
-    }
+    expect_named(pages, ["Ana 2", "Ben", "Cleo"])
   })
 }
 
@@ -96,7 +95,7 @@ test "with --keys, each child's key follows, and solves that child's sheet" with
       check_pages(pages[index], pages[index + 4], u64(seed), level)
     }
 
-    expect [1, 3, 5].all(index => says(pages[index], wide))
+    expect [1, 3, 5].all(index => View(pages[index]).says(wide))
   })
 }
 
@@ -140,10 +139,7 @@ test "a line that shows nothing gets no sheet, and names are kept as typed" with
       "Ben: level 2, seed 7029401: 1 = F, 2 = E, 3 = D",
       "Ali\u{200c}reza: level 1, seed 7029701: 1 = C, 2 = A",
     ])
-    expect pages.size == 5
-    for index, name in ["Child 2", "Table-1", "Ben", "Ali\u{200c}reza"] {
-      expect says(pages[index], name) and says(pages[4], name)
-    }
+    expect_named(pages, ["Child 2", "Table-1", "Ben", "Ali\u{200c}reza"])
   })
 }
 

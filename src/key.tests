@@ -1,7 +1,7 @@
 // The proofs stop at the puzzle. These tests look at the pages that are drawn from it.
 import ./fabric { Fabric, Grain, Motif }
 import ./level { Level }
-import ./maker { make_puzzle }
+import ./maker { flaw_of, make_puzzle }
 import ./roster
 import ./seating { seat_class }
 import ./sheet { Letters }
@@ -113,8 +113,7 @@ test "a patch disagrees at its red bar, once it's turned the obvious way, as the
     each((29, 4, "A", 3, 7, "1 = J, 2 = K, 3 = F, 4 = I"), (25, 1, "F", 0, 27, "1 = E, 2 = C"))
   (sheet_page, key_page) = pages_for(u64(seed), level)
   key_view = View(key_page)
-  expect named_turn(key_view, patch) == turn
-  expect key_view.captions.any(caption => caption.words == answers)
+  expect named_turn(key_view, patch) == turn and key_view.says(answers)
 
   // The bar is on the patch as it's printed, so this turns the hole the other way.
   hole_rim = turned(rim(View(sheet_page), "2", 12.001), undo(turn))
@@ -137,16 +136,13 @@ test "the key says what was done to each wrong patch" {
   view = View(picture(made, 14))
   var seen = Set<Text>()
   for index, patch in made.patches {
-    // This goes by the cloth that's drawn, and not by the flaw that the search noted for it.
-    (offered, hole) = (patch.swatch, made.holes[patch.hole])
-    remark: Text = if offered.fabric.repeat() != hole.fabric.repeat() {
-      "other repeat"
-    } else if offered.center != hole.center {
-      "shifted"
-    } else if offered.is_mirrored {
-      "mirrored"
-    } else {
-      continue
+    flaw = flaw_of(patch.swatch, made.holes[patch.hole]) else continue
+
+    // The words are written out here, so that a slip in `flaw_words` is caught.
+    remark = match flaw {
+      :rewoven => "other repeat"
+      :shifted => "shifted"
+      :mirrored => "mirrored"
     }
 
     (sign, _) = signs[named_turn(view, letter(index))]

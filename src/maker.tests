@@ -1,5 +1,18 @@
 import ./geometry { origin }
 
+// This goes by the cloth itself, and not by the flaw that the search noted for it.
+pub fn flaw_of(offered: Swatch, hole: Hole) -> Flaw? {
+  if offered.fabric.repeat() != hole.fabric.repeat() { return :rewoven }
+  if offered.center != hole.center { return :shifted }
+  if offered.is_mirrored { :mirrored } else { none }
+}
+
+// Whether there are two wrong patches, with different flaws, that a child can tell apart.
+fn is_good_pair(offered: [Patch]) -> Bool {
+  [a, b] = offered.filter(patch => patch.flaw is not none) else return false
+  a.flaw != b.flaw and max(difference(a.swatch, b.swatch), difference(b.swatch, a.swatch)) >= 2 * mm
+}
+
 test "each hole is offered its true patch and two near misses, which are what they're called" {
   set_time_limit(120s)
   level = each(1..=5)
@@ -25,12 +38,6 @@ test "each hole is offered its true patch and two near misses, which are what th
       expect patch.flaw is none or suits_level(hole.missing(), patch.swatch, level)
     }
   }
-}
-
-// Whether there are two wrong patches, with different flaws, that a child can tell apart.
-fn is_good_pair(offered: [Patch]) -> Bool {
-  [a, b] = offered.filter(patch => patch.flaw is not none) else return false
-  a.flaw != b.flaw and max(difference(a.swatch, b.swatch), difference(b.swatch, a.swatch)) >= 2 * mm
 }
 
 test "a hole isn't offered two wrong patches that look alike" {
@@ -75,12 +82,6 @@ test "a seed gives a different bear at each level" {
   set_time_limit(120s)
   bears = List.filled_by(5, index => make_puzzle(7, index + 1).bear)
   expect bears.all(teddy => bears.count(other => other == teddy) == 1)
-}
-
-fn flaw_of(offered: Swatch, hole: Hole) -> Flaw? {
-  if offered.fabric.repeat() != hole.fabric.repeat() { return :rewoven }
-  if offered.center != hole.center { return :shifted }
-  if offered.is_mirrored { :mirrored } else { none }
 }
 
 test "a drift of a quarter of the patch changes the repeat by a quarter" (seed: u64) {

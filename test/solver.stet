@@ -55,7 +55,7 @@ pub fn check_pages(sheet_text: Str, key_text: Str, seed: u64, level: Int, has_ta
   }
 
   answers = solutions.map(found => "{found.hole} = {found.patch}").join(", ")
-  ensure(key.captions.any(caption => caption.words == answers), "the key doesn't say {answers}")
+  ensure(key.says(answers), "the key doesn't say {answers}")
   for found in solutions { check_mend(sheet, key, found, has_tags) }
   mends = numbers.map(hole => first_millimeter(key, center_of(sheet, hole)))
   for name in letters {

@@ -190,6 +190,9 @@ pub fn View.has_ink_at(self, spot: Spot) -> Bool {
   top.paint is not :fill(_)
 }
 
+// Whether a caption has just these words.
+pub fn View.says(self, words: Str) -> Bool { @captions.any(caption => caption.words == words) }
+
 // The words of each caption whose group is centered here.
 pub fn View.captions_at(self, center: Spot) -> List<Text> {
   @captions.filter(caption => caption.origin == center).map(caption => caption.words)
