@@ -31,10 +31,6 @@ pub proof fn ranges_are_as_documented(level: Level) {
   }
 }
 
-pub proof fn levels_get_harder(easier: Level, harder: Level) {
-  claim if easier < harder { break_limit(harder) <= min_break(easier) }
-}
-
 pub table hole_count(level: Level) -> Size {
   1      => 2
   2 or 3 => 3

@@ -1,5 +1,8 @@
 // A puzzle, and the rules that every puzzle keeps. The only way to get one is to have a draft pass
-// the check here, so the search that proposes drafts needs no proof.
+// the check here, so these rules hold whatever the search proposes. What more the search promises
+// is in offer.stet.
+part puzzle_lemmas
+
 import ./bear { Bear }
 import ./edge { Stretch, is_break, widest_break }
 import ./fabric { Fabric }
@@ -21,8 +24,9 @@ pub spec fn Hole.is_near(self, point: Point) -> Bool {
 
 pub type Flaw = shifted | mirrored | rewoven
 
-// A patch that's offered for the hole with this index. The true patch has no flaw. These two fields
-// are only for the key's remarks: the rules try every patch in every hole.
+// A patch that's offered for the hole with this index. The true patch has no flaw. The key's
+// remarks and the search's claims rest on those two fields. The check here doesn't, since it tries
+// every patch in every hole.
 pub data Patch { swatch: Swatch, hole: Size, flaw: Flaw? }
 
 pub type Puzzle {
@@ -215,47 +219,6 @@ fn least_above_zero(widths: [Int]) -> Int? {
   widths.filter(width => width > 0).min()
 }
 
-// Only the true patch has no difference, and no other's is too small for the level.
-spec fn are_graded(missing: Swatch, patches: [Patch], level: Level) -> Bool {
-  every patch in patches {
-    width = difference(missing, patch.swatch)
-    if patch.swatch.turn_to_mend(missing) is none { width >= min_break(level) } else { width <= 0 }
-  }
-}
-
-proof fn valid_patches_are_graded(missing: Swatch, patches: [Patch], level: Level) {
-  require has_one_answer(missing, patches, min_break(level))
-  claim are_graded(missing, patches, level)
-
-  prove every patch in patches {
-    if patch.swatch.turn_to_mend(missing) is not none { difference(missing, patch.swatch) <= 0 }
-  } by {
-    a_true_patch_has_no_difference(missing, patch.swatch)
-  }
-}
-
-proof fn a_true_patch_has_no_difference(missing: Swatch, patch: Swatch) {
-  claim if patch.turn_to_mend(missing) is not none { difference(missing, patch) <= 0 }
-
-  if patch.turn_to_mend(missing) is some(turn) { prove not breaks(missing, patch.turned(turn), 1) }
-}
-
-// Every hole has a wrong patch that's closer than any wrong patch of any sheet of a lower level.
-pub proof fn is_harder_than_any_lower_level(harder: Puzzle, easier: Puzzle) {
-  require easier.level < harder.level
-  claim every hole in harder.holes {
-    any near in harder.patches {
-      gap = difference(hole.missing(), near.swatch)
-      gap > 0 and every easy_hole in easier.holes {
-        every patch in easier.patches {
-          patch.swatch.turn_to_mend(easy_hole.missing()) is not none
-            or gap < difference(easy_hole.missing(), patch.swatch)
-        }
-      }
-    }
-  }
-}
-
 // The index of a hole's true patch, and how to turn that from the way it's offered.
 pub data Answer { patch: Size, turn: Turn }
 
@@ -285,39 +248,18 @@ spec fn is_visibly_wrong(missing: Swatch, patch: Swatch) -> Bool {
     and every turn in 0..4 { not patch.turned(turn).continues(missing) }
 }
 
-proof fn only_one_fits(missing: Swatch, patches: [Patch], width: Int, answer: Answer) {
-  require width >= 2 * mm and has_one_answer(missing, patches, width)
-  require answer.patch < patches.size
-    and patches[answer.patch].swatch.turned(answer.turn) == missing
-  claim every other in 0..patches.size {
-    other == answer.patch or is_visibly_wrong(missing, patches[other].swatch)
-  }
-
-  prove every i in 0..patches.size {
-    if always_breaks(missing, patches[i].swatch, width) {
-      is_visibly_wrong(missing, patches[i].swatch)
+// Every hole has a wrong patch that's closer than any wrong patch of any sheet of a lower level.
+pub proof fn is_harder_than_any_lower_level(harder: Puzzle, easier: Puzzle) {
+  require easier.level < harder.level
+  claim every hole in harder.holes {
+    any near in harder.patches {
+      gap = difference(hole.missing(), near.swatch)
+      gap > 0 and every easy_hole in easier.holes {
+        every patch in easier.patches {
+          patch.swatch.turn_to_mend(easy_hole.missing()) is not none
+            or gap < difference(easy_hole.missing(), patch.swatch)
+        }
+      }
     }
-  } by {
-    wide_breaks_are_visible(missing, patches[i].swatch, width)
   }
-}
-
-proof fn wide_breaks_are_visible(missing: Swatch, patch: Swatch, width: Int) {
-  require width >= 2 * mm
-  claim if always_breaks(missing, patch, width) { is_visibly_wrong(missing, patch) }
-
-  prove every laid: Swatch {
-    every stretch: Stretch {
-      if is_break(missing, laid, stretch) { not laid.continues(missing) }
-    }
-  } by {
-    // A break's first probe is on the edge, which is part of the square.
-    edge.a_break_ends_the_pattern(missing, laid, stretch)
-  }
-}
-
-pub proof fn no_near_miss_of_itself(missing: Swatch, level: Level) {
-  claim not is_near_miss(missing, missing, level)
-
-  wide_breaks_are_visible(missing, missing, min_break(level))
 }
