@@ -18,6 +18,8 @@ None.
 
 ## Other rules
 - Every bear has stripes, checks and spots. Each hole is in a different piece, of a different color, and every pattern gets a hole before any gets a second.
+- A hole has 2.5 mm of its own fabric around it. On a sheet, no line or lettering covers the millimeter of fabric along a hole's or a patch's edge.
+- Any two different shades are at least 60 of 255 apart in gray.
 - A tag has no outline, and its letter is upright, bold and 4 mm or more by its font size.
 - A seed is from 0 to 2^64 − 1, and gives a different bear at each level. A year has 1 to 53 weeks, and prints each week's level and seed.
 - Only a name that's exactly sheet-NN.svg or key-NN.svg, with two digits and up to 53, counts as a later week's page.
@@ -25,7 +27,7 @@ None.
 - A name's characters are counted as Unicode code points, and the control characters are Unicode's (Cc), which include the tab. Any kind of space is ignored around a name or a level, but a tab is refused there. A line of only white space and format characters is blank. A format character after the comma is refused.
 - Two names are the same only if they match once their format characters, and then the spaces at either end, are left out. It makes no difference whether an accent was typed as part of its letter.
 - A line that lacks a level's comma is refused for that, even if it's also too long for a name or has a tab. A list with no children is refused at line 1.
-- A name is shown whole and clear of everything else. One that might not fit is narrowed or widened to a width that does, and keeps its height. The page of answers has lettering of 3 mm or more, by its font size.
+- A name is shown whole and clear of everything else, apart from piled accents. One that might not fit is narrowed or widened to a width that does, and keeps its height. The page of answers has lettering of 3 mm or more, by its font size.
 - The exit code is 2 for a wrong command line. It's 1 if a page can't be saved, a list can't be read or is refused, or `class`'s `--out` names its own list. A `class` that fails in those ways prints nothing on standard output, and leaves an earlier file as it was.
 - If standard output can't be written, the exit code is 101, though `year` and `class` still save their pages. A `sheet` or a `key` that can't write its page there exits with 1.
 - Two faults only get a line on standard error, and the exit code is 0: a year that's saved can't list its folder, or a class's file is in place but its folder can't be synced, so that a power cut could undo it.
