@@ -62,10 +62,8 @@ fn main() -> u8 {
 fn run(command: Command) {
   match command {
     :sheet(SheetOptions { seed, level, letters, out }) => {
-      save_or_print(
-        out,
-        sheet.picture(make_puzzle(seed, level), seed, Letters.from_option(letters)),
-      )
+      made = make_puzzle(seed, level)
+      save_or_print(out, sheet.picture(made, seed, Letters.from_option(letters)))
     }
     :key(KeyOptions { seed, level, out }) => {
       save_or_print(out, key.picture(make_puzzle(seed, level), seed))

@@ -25,8 +25,8 @@ pub spec fn Hole.is_near(self, point: Point) -> Bool {
 pub type Flaw = shifted | mirrored | rewoven
 
 // A patch that's offered for the hole with this index. The true patch has no flaw. The key's
-// remarks and the search's claims rest on those two fields. The check here doesn't, since it tries
-// every patch in every hole.
+// remarks and the search's claims rest on `hole` and `flaw`. The check here doesn't, since it
+// tries every patch in every hole.
 pub data Patch { swatch: Swatch, hole: Size, flaw: Flaw? }
 
 pub type Puzzle {
